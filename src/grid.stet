@@ -1,0 +1,93 @@
+// Lays a drawing's text out in rows and columns, as an editor with a fixed-width font shows it.
+import unicode
+
+const tab_width = 8
+
+// Rows and columns count from 0, and are shown counting from 1.
+pub data Point { row: Int, column: Int }
+
+pub fn Point.describe(self) -> Text { "line {@row + 1}, column {@column + 1}" }
+
+pub fn Point.below(self) -> Point { Point { ..self, row: @row + 1 } }
+
+pub fn Point.left(self) -> Point { Point { ..self, column: @column - 1 } }
+
+pub fn Point.right(self) -> Point { Point { ..self, column: @column + 1 } }
+
+// The part of an outline that a character can stand for. A plus can be any corner, or a crossing.
+pub type Stroke =
+  | horizontal
+  | vertical
+  | plus
+  | top_left
+  | top_right
+  | bottom_left
+  | bottom_right
+  | crossing
+  | tee
+
+table stroke_of(character: Char) -> Stroke? {
+  '-' or '=' or '─' or '━' or '═' or '╌' or '┄' or '┈' => :horizontal
+  '|' or '│' or '┃' or '║' or '╎' or '┆' or '┊' => :vertical
+  '+'                      => :plus
+  '┌' or '┏' or '╔' or '╭' => :top_left
+  '┐' or '┓' or '╗' or '╮' => :top_right
+  '└' or '┗' or '╚' or '╰' => :bottom_left
+  '┘' or '┛' or '╝' or '╯' => :bottom_right
+  '┼' or '╋' or '╬' or '╪' or '╫' or '┿' or '╂' => :crossing
+  '├'..='┻' or '╞'..='╩'   => :tee
+  _                        => none
+}
+
+// Each cell is one column wide. A wide character is followed by an empty cell.
+pub type Grid { rows: List<List<Str>> }
+
+// A line that starts with # is a comment, and becomes a blank row.
+pub fn Grid.new(text: Str) -> Grid {
+  var rows = List<List<Str>>()
+  for line in text.trim_prefix("\u{feff}").lines() {
+    rows.push(if is_comment(line) { [] } else { cells_of(line) })
+  }
+
+  Grid { rows }
+}
+
+pub fn is_comment(text: Str) -> Bool { unicode.trim(text).starts_with("#") }
+
+fn cells_of(line: Str) -> List<Str> {
+  var cells = List<Str>()
+  for character in unicode.graphemes(line) {
+    if character == "\t" {
+      cells.grow_by(tab_width - cells.size % tab_width, " ")
+      continue
+    }
+
+    for column in 0..unicode.display_width(character) {
+      cells.push(if column == 0 { character } else { "" })
+    }
+  }
+
+  cells
+}
+
+pub fn Grid.height(self) -> Int { @rows.size }
+
+// The page is blank in every direction beyond the text, so any row or point can be asked about.
+pub fn Grid.row_width(self, row: Int) -> Int { @rows.get(row)?.size else 0 }
+
+fn Grid.cell(self, at: Point) -> Str {
+  cells = @rows.get(at.row) else return " "
+  cells.get(at.column) else " "
+}
+
+pub fn Grid.stroke(self, at: Point) -> Stroke? {
+  (character, _) = try @cell(at).bytes.decode_char(0)
+  stroke_of(character)
+}
+
+// Returns the words in columns start..end of a row, with single spaces between them.
+pub fn Grid.words(self, row: Int, start: Int, end: Int) -> Text {
+  var text = ""
+  for column in start..min(end, @row_width(row)) { text.add(@cell(Point { row, column })) }
+  unicode.words(text).join(" ")
+}

@@ -1,0 +1,33 @@
+fn has_side_at(line: Str, column: Int) -> Bool {
+  Grid(line).stroke(Point { row: 0, column }) == :vertical
+}
+
+test "columns are counted as an editor shows them" {
+  expect has_side_at("ab|", 2)
+  expect has_side_at("é|", 1)
+  expect has_side_at("e\u{301}|", 1)
+  expect has_side_at("易碎|", 4)
+  expect has_side_at("📦|", 2)
+  expect has_side_at("ab\t|", 8)
+  expect has_side_at("\u{feff}a\u{200b}|", 1)
+}
+
+test "words are read back whole, with single spaces" {
+  expect Grid("|  易碎 \u{a0} cafe\u{301} |").words(0, 1, 15) == "易碎 cafe\u{301}"
+}
+
+test "the page is blank beyond the text" {
+  grid = Grid("+\r\n+\r\n")
+  expect grid.height() == 2 and grid.row_width(0) == 1
+  expect grid.stroke(Point { row: each(-1, 2), column: 0 }) is none
+  expect grid.stroke(Point { row: 0, column: each(-1, 1) }) is none
+  expect grid.words(0, -1, 99) == "+"
+}
+
+test "a comment is a blank row, so later lines keep their numbers" {
+  grid = Grid("\u{feff} # +--+\n|")
+  expect grid.row_width(0) == 0
+  expect grid.stroke(Point { row: 1, column: 0 }) == :vertical
+}
+
+expect Point { row: 0, column: 4 }.describe() == "line 1, column 5"
