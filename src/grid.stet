@@ -85,6 +85,8 @@ pub fn Grid.stroke(self, at: Point) -> Stroke? {
   stroke_of(character)
 }
 
+pub fn Grid.is_digit(self, at: Point) -> Bool { @cell(at).get(0) is some('0'..='9') }
+
 // Returns the words in columns start..end of a row, with single spaces between them.
 pub fn Grid.words(self, row: Int, start: Int, end: Int) -> Text {
   var text = ""

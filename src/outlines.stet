@@ -1,0 +1,157 @@
+// Finds the boxes in a drawing, by following each outline through its crossings.
+//
+// A + can be a corner or a crossing, and its neighbors don't always say which. So the drawing is
+// read from the top down, keeping track of the columns that have a box's side running down them.
+// An edge goes straight through those columns, and can only turn elsewhere. That's why the
+// rectangle where two boxes overlap is never taken for a third.
+import unicode
+import ./boxes { NamedBox }
+import ./grid { Grid, Point }
+import ./mistakes { Mistake }
+
+// Returns the boxes in the reading order of their top left corners.
+pub fn find_boxes(grid: Grid) -> List<NamedBox> {
+  var sweep = Sweep {}
+
+  // The blank row after the last one shows up any box that's still open.
+  for row in 0..=grid.height() { sweep.read_row(grid, row) }
+
+  if sweep.closed.is_empty() {
+    fail Mistake { at: Point { row: 0, column: 0 }, problem: :no_boxes }
+  }
+
+  sweep.closed.sorted_by(box => (box.top, box.left))
+}
+
+// A box whose bottom edge hasn't been reached yet.
+type OpenBox { top_left: Point, right: Int, labels: List<Text> }
+
+type Sweep {
+  open_by_left: Map<Int, OpenBox> = Map(),
+  sides: Set<Int> = Set(),  // the left and right columns of the open boxes
+  closed: List<NamedBox> = [],
+}
+
+fn Sweep.read_row(edit self, grid: Grid, row: Int) {
+  var at = Point { row, column: 0 }
+  while at.column < grid.row_width(row) {
+    if @sides.has(at.column) {
+      if grid.stroke(at) != :vertical { at = @close_box(grid, at) }
+    } else if @starts_box(grid, at) {
+      at = @open_box(grid, at)
+    }
+
+    at = at.right()
+  }
+
+  if @sides.keys().filter(side => side >= at.column).min() is some(column) {
+    fail Mistake { at: Point { row, column }, problem: :broken_side }
+  }
+}
+
+// Tells a top left corner from the + in an instruction such as "Wrap + insure" or "5 kg +-10%".
+fn Sweep.starts_box(self, grid: Grid, at: Point) -> Bool {
+  if grid.stroke(at) != :plus { return grid.stroke(at) == :top_left }
+  if grid.stroke(at.below()) == :vertical { return true }
+
+  var next = at.right()
+  while @sides.has(next.column) { next = next.right() }
+  grid.stroke(next) == :horizontal and not grid.is_digit(next.right())
+}
+
+// Follows a top edge, and returns the corner at its end.
+fn Sweep.open_box(edit self, grid: Grid, top_left: Point) -> Point {
+  top_right = @find_corner(grid, top_left, side_row: top_left.row + 1)
+    else fail Mistake { at: top_left, problem: :unfinished_edge }
+  check_corners(grid, top_left, top_right, outer_row: top_left.row - 1)
+
+  labels = @labels(grid, top_left, top_right)
+  @open_by_left[top_left.column] = OpenBox { top_left, right: top_right.column, labels }
+  @sides.extend([top_left.column, top_right.column])
+  top_right
+}
+
+// Follows a bottom edge, and returns the corner at its end.
+fn Sweep.close_box(edit self, grid: Grid, bottom_left: Point) -> Point {
+  Point { row: bottom, column: left } = bottom_left
+  stroke = grid.stroke(bottom_left)
+  if stroke == :tee { fail Mistake { at: bottom_left, problem: :shared_edge } }
+  (some(:plus | :bottom_left), some(box)) = (stroke, @open_by_left.swap_remove(left))
+    else fail Mistake { at: bottom_left, problem: :broken_side }
+  for side in [left, box.right] { _ = @sides.swap_remove(side) }
+
+  bottom_right = Point { row: bottom, column: box.right }
+  corner = @find_corner(grid, bottom_left, side_row: bottom - 1)
+    else fail Mistake { at: bottom_right, problem: :missing_corner }
+  check_corners(grid, bottom_left, corner, outer_row: bottom + 1)
+  if corner != bottom_right { fail Mistake { at: bottom_right, problem: :missing_corner } }
+
+  name = only_name(box.labels + @labels(grid, bottom_left, bottom_right), box.top_left)
+  @closed.push(NamedBox { name, top: box.top_left.row, left, bottom, right: box.right })
+  bottom_right
+}
+
+// Goes right from one corner of a box to the next. The box's sides are on `side_row`.
+fn Sweep.find_corner(self, grid: Grid, start: Point, side_row: Int) -> Point? {
+  for column in start.column + 1..grid.row_width(start.row) {
+    if @sides.has(column) { continue }
+    at = Point { row: start.row, column }
+    match grid.stroke(at) else continue {
+      :horizontal => {}
+      :top_right | :bottom_right => return at
+      :vertical => fail Mistake { at, problem: :stray_line }
+      :top_left | :bottom_left | :crossing | :tee => fail Mistake { at, problem: :shared_edge }
+      :plus => {
+        // If no line leads to it, it's part of a name such as "Age 18+".
+        meets_side = grid.stroke(Point { row: side_row, column }) is some(:vertical | :plus)
+        meets_edge = grid.stroke(at.left()) == :horizontal or @is_crossing(grid, at.left())
+        if meets_side or meets_edge { return at }
+      }
+    }
+  }
+
+  none
+}
+
+fn Sweep.is_crossing(self, grid: Grid, at: Point) -> Bool {
+  @sides.has(at.column) and grid.stroke(at) is not none
+}
+
+// A line that carries on past a corner belongs to another box. Boxes that share lines can be
+// read in more than one way, so they're refused.
+fn check_corners(grid: Grid, start: Point, end: Point, outer_row: Int) {
+  for (corner, beside) in [(start, start.left()), (end, end.right())] {
+    beyond = Point { ..corner, row: outer_row }
+    if grid.stroke(beside) == :horizontal or grid.stroke(beyond) == :vertical {
+      fail Mistake { at: corner, problem: :shared_edge }
+    }
+  }
+}
+
+// Returns the pieces of text that interrupt the edge between two corners.
+fn Sweep.labels(self, grid: Grid, start: Point, end: Point) -> List<Text> {
+  var labels = List<Text>(), label_start = start.column + 1
+  for column in start.column + 1..=end.column {
+    if column < end.column and not @is_line(grid, Point { row: start.row, column }) { continue }
+    label = grid.words(start.row, label_start, column)
+    if not label.is_empty() { labels.push(label) }
+    label_start = column + 1
+  }
+
+  labels
+}
+
+// Tells an edge's own strokes from the - in "Non-returnable" and the + in "Age 18+".
+fn Sweep.is_line(self, grid: Grid, at: Point) -> Bool {
+  if grid.stroke(at) != :horizontal { return @is_crossing(grid, at) }
+  grid.stroke(at.left()) is not none or grid.stroke(at.right()) is not none
+}
+
+fn only_name(labels: [Text], at: Point) -> Text {
+  name = labels.first() else fail Mistake { at, problem: :no_name }
+  if labels.any(label => unicode.name_key(label) != unicode.name_key(name)) {
+    fail Mistake { at, problem: :two_names }
+  }
+
+  name
+}

@@ -1,0 +1,96 @@
+// Each box as its name, its top left corner and its bottom right corner.
+fn boxes_in(drawing: Str) -> List<Text> {
+  find_boxes(Grid(drawing)).map(box => "{box.name} {box.top},{box.left} {box.bottom},{box.right}")
+}
+
+fn mistake_in(drawing: Str) -> Text {
+  _ = find_boxes(Grid(drawing)) catch e { return "{e.problem.name} {e.at.row},{e.at.column}" }
+  "no mistake"
+}
+
+test "an overlap isn't a box, however the crossings are drawn" {
+  drawing = """
+    +- A ---+
+    |   +---x- B -+
+    |   |   |     |
+    +---x---+     |
+        +---------+
+    """
+  expect boxes_in(drawing.replace("x", each("+", "-", "|"))) == ["A 0,0 3,8", "B 1,4 4,14"]
+}
+
+test "box-drawing characters work too" {
+  drawing = """
+    ╭─ A ───╮
+    │   ╔═══╪═ B ═╗
+    ╰───╫───╯     ║
+        ╚═════════╝
+    """
+  expect boxes_in(drawing) == ["A 0,0 2,8", "B 1,4 3,14"]
+}
+
+test "corners and crossings may be next to each other" {
+  drawing = """
+     +-A-+ +-C-+
+     |   | |   |
+    ++-B-+++---+
+    |+---+|+-D-+
+    |     ||   |
+    +-----++---+
+    """
+  expect boxes_in(drawing) == ["A 0,1 3,5", "C 0,7 2,11", "B 2,0 5,6", "D 3,7 5,11"]
+}
+
+test "a name may hide a crossing" {
+  drawing = """
+    +- A ----+
+    |  +- Imported -+
+    +--+-----+      |
+       +------------+
+    """
+  expect boxes_in(drawing) == ["A 0,0 2,9", "Imported 1,3 3,16"]
+  expect mistake_in(drawing.replace("Imported", "Imp|rted")) == "two_names 1,3"
+}
+
+test "a name may have spaces, hyphens and pluses, and be in either edge" {
+  name = each("Age 18+", "Non-EEA", "C++ kit")
+  named = "+- {name} -+"
+  plain = "+-----------+"
+  (top, bottom) = each((named, plain), (plain, named), (named, named.upper_ascii()))
+  expect boxes_in("{top}\n|           |\n{bottom}") == ["{name} 0,0 2,12"]
+}
+
+test "a plus in an instruction isn't a corner" {
+  drawing = """
+    +- A -----------+
+    | 5 kg +-10%    |
+    | Wrap + insure |
+    +---------------+
+    """
+  expect boxes_in(drawing) == ["A 0,0 3,16"]
+}
+
+test "a broken outline is refused where it breaks" {
+  expect mistake_in("+- A --\n|     |\n+-----+") == "unfinished_edge 0,0"
+  expect mistake_in("+- A -+\n|      |\n+-----+") == "broken_side 1,6"
+  expect mistake_in("+- A -+\n|    |\n+-----+") == "broken_side 1,6"
+  expect mistake_in("+- A -+\n|     |\n      |\n+-----+") == "broken_side 2,0"
+  expect mistake_in("+- A -+\n|     |") == "broken_side 2,0"
+  expect mistake_in("+- A -+\n|     |\n+----+") == "missing_corner 2,6"
+  expect mistake_in("+- A -+\n|     |\n+------") == "missing_corner 2,6"
+}
+
+test "boxes can't share an edge or a corner" {
+  expect mistake_in("+- A -+- B -+\n|     |     |\n+-----+-----+") == "shared_edge 0,6"
+  expect mistake_in("┌─ A ─┬─ B ─┐\n│     │     │\n└─────┴─────┘") == "shared_edge 0,6"
+  expect mistake_in("+- A -+\n|     |\n+- B -+\n|     |\n+-----+") == "shared_edge 2,0"
+  expect mistake_in("┌─ A ─┐\n│     │\n├─ B ─┤\n│     │\n└─────┘") == "shared_edge 2,0"
+  expect mistake_in("+-A-+\n|   |\n+---+-B-+\n    |   |\n    +---+") == "shared_edge 2,4"
+}
+
+test "a drawing needs a box, and a box needs one name" {
+  expect mistake_in(each("", "Wrap + insure")) == "no_boxes 0,0"
+  expect mistake_in("+---+\n| A |\n+---+") == "no_name 0,0"
+  expect mistake_in("+-A-+\n|   |\n+-B-+") == "two_names 0,0"
+  expect mistake_in("+-A--B-+\n|      |\n+------+") == "two_names 0,0"
+}
