@@ -72,6 +72,8 @@ fn cells_of(line: Str) -> List<Str> {
 
 pub fn Grid.height(self) -> Int { @rows.size }
 
+pub fn Grid.width(self) -> Int { @rows.map(cells => cells.size).max() else 0 }
+
 // The page is blank in every direction beyond the text, so any row or point can be asked about.
 pub fn Grid.row_width(self, row: Int) -> Int { @rows.get(row)?.size else 0 }
 
@@ -84,6 +86,8 @@ pub fn Grid.stroke(self, at: Point) -> Stroke? {
   (character, _) = try @cell(at).bytes.decode_char(0)
   stroke_of(character)
 }
+
+pub fn Grid.is_blank(self, at: Point) -> Bool { unicode.trim(@cell(at)).is_empty() }
 
 pub fn Grid.is_digit(self, at: Point) -> Bool { @cell(at).get(0) is some('0'..='9') }
 

@@ -1,0 +1,106 @@
+// Each region as the names of its boxes, and its instruction.
+fn regions_in(text: Str) -> List<Text> {
+  drawing = read(text)
+  drawing.regions.map(region => {
+    var names = ""
+    for index, name in drawing.trait_names {
+      if region.membership[index] { names.add(name) }
+    }
+
+    "{names}:{region.instruction else ""}"
+  })
+}
+
+test "an instruction belongs to the boxes around it" {
+  text = """
+    +- A -------+
+    | one +-----+- B --------+
+    |     | two | +- C --+   | five
+    +-----+-----+ | four |   |
+          | three +------+   |
+          |                  |
+          +------------------+
+    """
+  expect regions_in(text) == ["A:one", "AB:two", "B:three", "BC:four", ":five"]
+}
+
+test "a box that another cuts through has two regions" {
+  text = """
+           +-B-+
+    +- A --+---+-------+
+    | left |   | right |
+    +------+---+-------+
+           +---+
+    """
+  expect regions_in(text) == ["A:left", "BA:", "A:right", ":"]
+  expect read(text).regions[2].at == Point { row: 2, column: 13 }
+}
+
+test "boxes with the same name are one trait" {
+  text = """
+    +- A -+ +- a -+
+    | one | | two |
+    +-----+ +-----+
+    """
+  expect regions_in(text) == ["A:one", "A:two", ":"]
+}
+
+test "a gap that boxes surround is a region outside them all" {
+  text = """
+     +-A-+     +-B-+
+    ++---+- C -+---++ out
+    ||   |     |   ||
+    ++---+-----+---++
+     |   | gap |   |
+    ++---+- D -+---++
+    ||   |     |   ||
+    ++---+-----+---++
+     +---+     +---+
+    """
+  expect regions_in(text).filter(region => region.starts_with(":")) == [":gap", ":out"]
+}
+
+test "all the text in a region is one instruction" {
+  text = """
+    +- A -------------------+
+    | Wrap   +- B -+ wrap   |
+    | twice  |     | twice  |
+    |        +-----+        |
+    |                       |
+    | Re-pack -- 2 + 2 = 4  |
+    +-----------------------+
+    """
+  expect regions_in(text) == ["A:Wrap twice; Re-pack -- 2 + 2 = 4", "AB:", ":"]
+}
+
+test "outside the boxes, # starts a comment" {
+  text = """
+    # +-- Old --+
+    +- A ----+
+    | #2 box |  # since May
+    +--------+
+    """
+  expect regions_in(text) == ["A:#2 box", ":"]
+}
+
+test "a line that's no part of a box is refused" {
+  expect read("+- A ---+\n| a | b |\n+-------+") fails Mistake {
+    at: Point { row: 1, column: 4 },
+    problem: :stray_line,
+  }
+
+  expect read("+- A -+\n| a   |\n|-----|\n| b   |\n+-----+") fails Mistake {
+    at: Point { row: 2, column: 3 },
+    problem: :stray_line,
+  }
+
+  expect read("+-A-+ .-B-.\n|   | |   |\n+---+ '---'") fails Mistake {
+    at: Point { row: 1, column: 6 },
+    problem: :stray_line,
+  }
+
+  expect read("+-A-+\n|   | ┘\n+---+") fails Mistake {
+    at: Point { row: 1, column: 6 },
+    problem: :stray_line,
+  }
+}
