@@ -1,0 +1,7 @@
+                +-- Imported --+
+                | Check papers |
++-- Fragile ----+--------------+--------------+   +-- Oversized --+
+|  Bubble wrap  |   Inspect    |  Double box  |   |               |
++---------------+--------------+--------------+   +---------------+
+                |              |
+                +--------------+
