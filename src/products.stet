@@ -1,0 +1,96 @@
+// Reads a product list: a CSV file with a header, and a yes-or-no column for each trait.
+import csv
+import unicode
+import ./traits { Membership }
+
+pub data Product { line: Int, name: Text, membership: Membership }
+
+pub data ProductList { products: List<Product>, unused_columns: List<Text> }
+
+pub data BadList { line: Int, message: Text }
+
+pub fn read(text: Str, trait_names: [Text]) -> ProductList {
+  var reader = csv.reader(text, csv.guess_separator(text))
+  headings = next_row(edit reader) else fail BadList { line: 1, message: "there's no header row" }
+  layout = layout_of(headings, trait_names, reader.line)
+
+  var products = List<Product>()
+  while next_row(edit reader) is some(cells) { products.push(layout.product(cells, reader.line)) }
+  ProductList { products, unused_columns: layout.unused_columns() }
+}
+
+// Trims the cells, and passes over the empty rows that spreadsheets leave.
+fn next_row(edit reader: csv.Reader) -> List<Text>? {
+  loop {
+    has_row = reader.next() catch e { fail BadList { line: e.line, message: "{e.kind.message()}" } }
+    if not has_row { return none }
+    cells: List<Text> = reader.row.map(cell => copy unicode.trim(cell))
+    if cells.any(cell => not cell.is_empty()) { return cells }
+  }
+}
+
+// Which columns hold what.
+type Layout { headings: List<Text>, name_columns: List<Int>, trait_columns: List<Int> }
+
+const name_headings: List<Text> = ["id", "sku", "product", "item", "name", "title"]
+
+fn layout_of(headings: [Text], trait_names: [Text], line: Int) -> Layout {
+  trait_columns: List<Int> = trait_names.map(name => {
+    find_column(headings, name, line)
+      else fail BadList { line, message: "there's no column for the box {name}" }
+  })
+
+  others = all_columns(headings).filter(column => not trait_columns.has(column))
+  first = others.first() else fail BadList { line, message: "there's no column of product names" }
+  name_columns = others.filter(
+    column => column == first or name_headings.has(unicode.name_key(headings[column]))
+  )
+  Layout { headings, name_columns, trait_columns }
+}
+
+fn all_columns(headings: [Text]) -> List<Int> { List.filled_by(headings.size, column => column) }
+
+fn find_column(headings: [Text], name: Str, line: Int) -> Int? {
+  key = unicode.name_key(name)
+  matches = all_columns(headings).filter(column => unicode.name_key(headings[column]) == key)
+  if matches.size > 1 {
+    fail BadList { line, message: "more than one column is named {name}" }
+  }
+
+  matches.first()
+}
+
+fn Layout.unused_columns(self) -> List<Text> {
+  all_columns(@headings)
+    .filter(column => not @name_columns.has(column) and not @trait_columns.has(column))
+    .map(column => if @headings[column].is_empty() {
+      "column {column + 1}"
+    } else {
+      @headings[column]
+    })
+}
+
+fn Layout.product(self, cells: [Text], line: Int) -> Product {
+  if cells.size != @headings.size {
+    fail BadList { line, message: "expected {@headings.size} cells, but found {cells.size}" }
+  }
+
+  name = @name_columns.map(column => cells[column]).filter(cell => not cell.is_empty()).join(" ")
+  if name.is_empty() { fail BadList { line, message: "this product has no name" } }
+
+  membership = @trait_columns.map(column => {
+    yes_or_no(cells[column].lower_ascii()) else fail BadList {
+      line,
+      message: "expected yes or no under {@headings[column]}, but found \"{cells[column]}\"",
+    }
+  })
+
+  Product { line, name, membership }
+}
+
+// A blank isn't a no. It may mean that nobody has checked.
+table yes_or_no(cell: Str) -> Bool? {
+  "yes" or "y" or "true" or "1" => true
+  "no" or "n" or "false" or "0" => false
+  _                             => none
+}

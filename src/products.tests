@@ -1,0 +1,42 @@
+fn read_list(text: Str) -> ProductList { read(text, ["Fragile", "Imported"]) }
+
+fn mistake_in(text: Str) -> Text {
+  _ = read_list(text) catch e { return "{e.line}: {e.message}" }
+  "no mistake"
+}
+
+test "columns are found by name, in any order and any case" {
+  text = "Code,IMPORTED,Price,Name, fragile\nM1,no,5,Mug, Yes\nT1,TRUE,7,,0\n"
+  list = read_list(text.replace(",", each(",", ";", "\t")))
+  expect list.products.map(each => (each.line, each.name)) == [(2, "M1 Mug"), (3, "T1")]
+  expect list.products.map(each => each.membership) == [[true, false], [false, true]]
+  expect list.unused_columns == ["Price"]
+}
+
+test "a spreadsheet's export is read" {
+  list = read_list("\u{feff}Fragile,Imported,Item,\r\n,,,\r\ny,n,\"Mug, blue\",\r\n")
+  expect list.products.map(each => (each.line, each.name)) == [(3, "Mug, blue")]
+  expect list.unused_columns == ["column 4"]
+}
+
+test "a list may be empty, or repeat a name" {
+  expect read_list("sku,Fragile,Imported\n".replace(",", each(",", ";"))).products.is_empty()
+  expect read_list("sku,Fragile,Imported\nA,y,y\nA,y,y").products.size == 2
+}
+
+test "a header has to say where everything is" {
+  expect mistake_in("") == "1: there's no header row"
+  expect mistake_in("sku,Fragile") == "1: there's no column for the box Imported"
+  expect mistake_in("sku,Fragile,Imported,fragile") == "1: more than one column is named Fragile"
+  expect mistake_in("Fragile,Imported") == "1: there's no column of product names"
+}
+
+test "a row that can't be read is refused, and not skipped" {
+  start = "sku,Fragile,Imported\nA,y,n\n"
+  expect mistake_in("{start}B,y") == "3: expected 3 cells, but found 2"
+  expect mistake_in("{start}B,y,n,n") == "3: expected 3 cells, but found 4"
+  expect mistake_in("{start}B,y,") == `3: expected yes or no under Imported, but found ""`
+  expect mistake_in("{start}B,maybe,n") == `3: expected yes or no under Fragile, but found "maybe"`
+  expect mistake_in("{start},y,n") == "3: this product has no name"
+  expect mistake_in("{start}\"B,y,n") == "3: a quote isn't closed"
+}
