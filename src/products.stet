@@ -1,9 +1,15 @@
-// Reads a product list: a CSV file with a header, and a yes-or-no column for each trait.
+// Reads a product list: a CSV file with a header, and either a yes-or-no column for each trait or
+// one column that lists them.
 import csv
 import unicode
 import ./traits { Membership }
 
-pub data Product { line: Int, name: Text, membership: Membership }
+pub data Product {
+  line: Int,
+  name: Text,
+  membership: Membership,
+  undrawn_traits: List<Text> = [],  // those it's listed with that the drawing has no box for
+}
 
 pub data ProductList { products: List<Product>, unused_columns: List<Text> }
 
@@ -30,22 +36,44 @@ fn next_row(edit reader: csv.Reader) -> List<Text>? {
 }
 
 // Which columns hold what.
-type Layout { headings: List<Text>, name_columns: List<Int>, trait_columns: List<Int> }
+type Layout { headings: List<Text>, name_columns: List<Int>, traits: TraitColumns }
+
+// Both lists are in the order of the drawing's traits.
+type TraitColumns = one_each(List<Int>) | one_list(column: Int, trait_keys: List<Text>)
+
+fn TraitColumns.has(self, column: Int) -> Bool {
+  match self {
+    :one_each(columns) => columns.has(column)
+    :one_list(only, _) => column == only
+  }
+}
 
 const name_headings: List<Text> = ["id", "sku", "product", "item", "name", "title"]
 
 fn layout_of(headings: [Text], trait_names: [Text], line: Int) -> Layout {
-  trait_columns: List<Int> = trait_names.map(name => {
-    find_column(headings, name, line)
-      else fail BadList { line, message: "there's no column for the box {name}" }
-  })
-
-  others = all_columns(headings).filter(column => not trait_columns.has(column))
+  traits = find_trait_columns(headings, trait_names, line)
+  others = all_columns(headings).filter(column => not traits.has(column))
   first = others.first() else fail BadList { line, message: "there's no column of product names" }
   name_columns = others.filter(
     column => column == first or name_headings.has(unicode.name_key(headings[column]))
   )
-  Layout { headings, name_columns, trait_columns }
+  Layout { headings, name_columns, traits }
+}
+
+fn find_trait_columns(headings: [Text], trait_names: [Text], line: Int) -> TraitColumns {
+  if find_column(headings, "traits", line) is some(column) {
+    if trait_names.first_where(name => find_column(headings, name, line) is not none)
+        is some(name) {
+      fail BadList { line, message: "use either a traits column or a column for {name}, not both" }
+    }
+
+    return :one_list(column, trait_names.map(name => unicode.name_key(name)))
+  }
+
+  :one_each(trait_names.map(name => {
+    find_column(headings, name, line)
+      else fail BadList { line, message: "there's no column for {name}, and no traits column" }
+  }))
 }
 
 fn all_columns(headings: [Text]) -> List<Int> { List.filled_by(headings.size, column => column) }
@@ -62,7 +90,7 @@ fn find_column(headings: [Text], name: Str, line: Int) -> Int? {
 
 fn Layout.unused_columns(self) -> List<Text> {
   all_columns(@headings)
-    .filter(column => not @name_columns.has(column) and not @trait_columns.has(column))
+    .filter(column => not @name_columns.has(column) and not @traits.has(column))
     .map(column => if @headings[column].is_empty() {
       "column {column + 1}"
     } else {
@@ -78,14 +106,38 @@ fn Layout.product(self, cells: [Text], line: Int) -> Product {
   name = @name_columns.map(column => cells[column]).filter(cell => not cell.is_empty()).join(" ")
   if name.is_empty() { fail BadList { line, message: "this product has no name" } }
 
-  membership = @trait_columns.map(column => {
-    yes_or_no(cells[column].lower_ascii()) else fail BadList {
-      line,
-      message: "expected yes or no under {@headings[column]}, but found \"{cells[column]}\"",
+  match @traits {
+    :one_each(columns) => {
+      membership = columns.map(column => has_trait(@headings[column], cells[column], line))
+      Product { line, name, membership }
     }
-  })
+    :one_list(column, trait_keys) => {
+      listed = traits_by_key(cells[column])
+      Product {
+        line,
+        name,
+        membership: trait_keys.map(key => listed.has(key)),
+        undrawn_traits: listed.filter((key, _) => not trait_keys.has(key)).values(),
+      }
+    }
+  }
+}
 
-  Product { line, name, membership }
+const trait_separators = ascii_set(";,|")
+
+fn traits_by_key(cell: Str) -> Map<Text, Text> {
+  var listed = Map<Text, Text>()
+  for piece in cell.split_in(trait_separators) {
+    name = unicode.words(piece).join(" ")
+    if not name.is_empty() { listed[unicode.name_key(name)] = name }
+  }
+
+  listed
+}
+
+fn has_trait(heading: Str, cell: Str, line: Int) -> Bool {
+  yes_or_no(cell.lower_ascii())
+    else fail BadList { line, message: "expected yes or no under {heading}, but found \"{cell}\"" }
 }
 
 // A blank isn't a no. It may mean that nobody has checked.

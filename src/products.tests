@@ -26,7 +26,9 @@ test "a list may be empty, or repeat a name" {
 
 test "a header has to say where everything is" {
   expect mistake_in("") == "1: there's no header row"
-  expect mistake_in("sku,Fragile") == "1: there's no column for the box Imported"
+  expect mistake_in("sku,Fragile") == "1: there's no column for Imported, and no traits column"
+  expect mistake_in("sku,traits,Fragile")
+    == "1: use either a traits column or a column for Fragile, not both"
   expect mistake_in("sku,Fragile,Imported,fragile") == "1: more than one column is named Fragile"
   expect mistake_in("Fragile,Imported") == "1: there's no column of product names"
 }
@@ -39,4 +41,17 @@ test "a row that can't be read is refused, and not skipped" {
   expect mistake_in("{start}B,maybe,n") == `3: expected yes or no under Fragile, but found "maybe"`
   expect mistake_in("{start},y,n") == "3: this product has no name"
   expect mistake_in("{start}\"B,y,n") == "3: a quote isn't closed"
+}
+
+test "one column may list each product's traits" {
+  list = read_list("sku,Traits\nA,imported; Fragile;FRAGILE\nB,\nC,\"Fragil, Imported\"\n")
+  expect list.products.map(each => each.membership) == [[true, true], [false, false], [false, true]]
+  expect list.products.map(each => each.undrawn_traits.join(" ")) == ["", "", "Fragil"]
+}
+
+test "the separator between traits isn't taken for the one between cells" {
+  (cell, item) = each((",", ";"), (",", "|"), (";", ","), ("\t", ","))
+  row = "A{cell}Fragile{item}Imported{item}Cold\n"
+  list = read_list("sku{cell}traits\n{row.repeat(each(1, 2, 30))}")
+  expect list.products[0].membership == [true, true]
 }
