@@ -3,17 +3,20 @@ import cli
 import io
 import system
 import ./drawings { Drawing }
+import ./products { ProductList }
 import ./report { Report }
 
-// Reads a drawing of overlapping boxes, and writes its rules in plain words.
+// Reads a drawing of overlapping boxes, writes its rules in plain words, and applies them to
+// products.
 //
 // Name each box in its top edge, as in +-- Fragile --+, and type an instruction in each region.
-// Exits with 1 if there's a contradiction, and 2 if a file is refused.
+// Exits with 1 if there's a contradiction or an uncovered product, and 2 if a file is refused.
 data Options {
-  drawing: cli.File,  // a text file of boxes
+  drawing: cli.File,    // a text file of boxes
+  products: cli.File?,  // a CSV file with a yes-or-no column for each box, or a traits column
 }
 
-Options is cli.Cli { drawing as "DRAWING" }
+Options is cli.Cli { drawing as "DRAWING", products as "PRODUCTS" }
 
 type Refusal { message: Text }
 
@@ -28,7 +31,19 @@ fn read_drawing(file: cli.File) -> Drawing {
   }
 }
 
-fn make_report(options: Options) -> Report { Report(read_drawing(options.drawing)) }
+fn read_products(file: cli.File, drawing: Drawing) -> ProductList {
+  text = read_text(file)
+  products.read(text, drawing.trait_names) catch mistake {
+    fail Refusal { message: "{file.path()}: line {mistake.line}: {mistake.message}" }
+  }
+}
+
+fn make_report(options: Options) -> Report {
+  drawing = read_drawing(options.drawing)
+  var findings = Report(drawing)
+  if options.products is some(file) { findings.add_products(drawing, read_products(file, drawing)) }
+  findings
+}
 
 fn main() -> u8 {
   options = cli.read<Options>("boxrules") catch e { return cli.report(e) }

@@ -3,11 +3,13 @@ import server/scenarios { CommandResult, run_command, start_command, write_file 
 
 const handling: [u8] = embed "../examples/handling.txt"
 const contradiction: [u8] = embed "../examples/contradiction.txt"
+const product_list: [u8] = embed "../examples/products.csv"
 
 fn with_examples(scene: fn()) {
   scenarios.run(main, autostart: false, () => {
     write_file("handling.txt", handling)
     write_file("contradiction.txt", contradiction)
+    write_file("products.csv", product_list)
     scene()
   })
 }
@@ -63,6 +65,76 @@ test "a contradiction is reported with both of its places" with scenarios {
   with_examples(() => {
     expect run_command("contradiction.txt")
       == CommandResult { exit_code: 1, stdout: contradiction_rules }
+  })
+}
+
+test "products that the drawing has no place for are listed separately" with scenarios {
+  stdout = """
+    {handling_rules}
+    Assigned products
+      Fragile, but neither Imported nor Oversized: Bubble wrap
+        H-101 Stoneware mug (line 2)
+        H-107 Wine glasses (line 8)
+      Fragile and Imported, but not Oversized: Wrap and inspect
+        H-102 Murano vase (line 3)
+      neither Fragile, Imported nor Oversized: Ship as usual
+        H-103 Cotton towel (line 4)
+      Imported and Oversized, but not Fragile: Use bonded freight
+        H-104 Teak wardrobe (line 5)
+
+    Uncovered products
+      Fragile and Oversized, but not Imported: the drawing has no such region
+        H-105 Floor mirror (line 6)
+      Fragile, Imported and Oversized: the drawing has no such region
+        H-106 Crystal chandelier (line 7)
+
+    Columns that were ignored, since no box has their name
+      price
+
+    7 products: 5 assigned, 0 conflicted, 2 uncovered
+
+    """
+  with_examples(() => {
+    expect run_command("handling.txt products.csv") == CommandResult { exit_code: 1, stdout }
+  })
+}
+
+test "a product that isn't assigned comes with the reason" with scenarios {
+  stdout = """
+    {contradiction_rules}
+    Conflicted products
+      Fragile, but neither Imported nor Oversized: its regions contradict each other
+        Mug (line 2)
+
+    Uncovered products
+      Oversized, but neither Imported nor Fragile: its region is blank
+        Sofa (line 3)
+      Imported and Chilled, but neither Fragile nor Oversized: no box is named Chilled
+        Brie (line 4)
+
+    3 products: 0 assigned, 1 conflicted, 2 uncovered
+
+    """
+  with_examples(() => {
+    write_file("list.csv", "name,traits\nMug,Fragile\nSofa,Oversized\nBrie,Imported; Chilled\n")
+    expect run_command("contradiction.txt list.csv") == CommandResult { exit_code: 1, stdout }
+  })
+}
+
+test "a product's name can't add a line to the report, or control the terminal" with scenarios {
+  with_examples(() => {
+    write_file("list.csv", "name,traits\n\"Mug\n\u{1b}[2J\",Fragile\n")
+    run = run_command("handling.txt list.csv")
+    expect run.exit_code == 0
+    expect run.stdout.contains("    Mug\u{fffd}\u{fffd}[2J (line 2)\n\n1 product: 1 assigned,")
+  })
+}
+
+test "a list that can't be read is refused, with no partial report" with scenarios {
+  with_examples(() => {
+    write_file("list.csv", "name,traits\nMug,Fragile\nSofa\n")
+    expect run_command("handling.txt list.csv")
+      == refused("list.csv: line 3: expected 2 cells, but found 1")
   })
 }
 
