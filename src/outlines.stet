@@ -56,12 +56,41 @@ fn Sweep.starts_box(self, grid: Grid, at: Point) -> Bool {
 
   var next = at.right()
   while @sides.has(next.column) { next = next.right() }
-  grid.stroke(next) == :horizontal and not grid.is_digit(next.right())
+  if grid.stroke(next) == :horizontal and not grid.is_digit(next.right()) { return true }
+
+  // Names and crossings can crowd out every plain stroke beside a corner.
+  if not has_side(grid, at, :down) { return false }
+  for column in next.column..grid.row_width(at.row) {
+    other = Point { ..at, column }
+    if grid.stroke(other) == :plus and not @sides.has(column) {
+      return has_side(grid, other, :down)
+    }
+  }
+
+  false
+}
+
+table Direction | rows: Int {
+  up            | -1
+  down          | 1
+}
+
+// Whether a side leaves this point, and comes out beyond any edges that cross it straight away.
+fn has_side(grid: Grid, corner: Point, direction: Direction) -> Bool {
+  var at = corner, has_crossed = false
+  loop {
+    at.row += direction.rows
+    stroke = grid.stroke(at) else return false
+    neighbors = [at.left(), at.right()].count(beside => not grid.is_blank(beside))
+    if stroke is :vertical or (stroke is :plus and has_crossed and neighbors > 0) { return true }
+    if neighbors < 2 { return false }
+    has_crossed = true
+  }
 }
 
 // Follows a top edge, and returns the corner at its end.
 fn Sweep.open_box(edit self, grid: Grid, top_left: Point) -> Point {
-  top_right = @find_corner(grid, top_left, side_row: top_left.row + 1)
+  top_right = @find_corner(grid, top_left, :down)
     else fail Mistake { at: top_left, problem: :unfinished_edge }
   check_corners(grid, top_left, top_right, outer_row: top_left.row - 1)
 
@@ -81,7 +110,7 @@ fn Sweep.close_box(edit self, grid: Grid, bottom_left: Point) -> Point {
   for side in [left, box.right] { _ = @sides.swap_remove(side) }
 
   bottom_right = Point { row: bottom, column: box.right }
-  corner = @find_corner(grid, bottom_left, side_row: bottom - 1)
+  corner = @find_corner(grid, bottom_left, :up)
     else fail Mistake { at: bottom_right, problem: :missing_corner }
   check_corners(grid, bottom_left, corner, outer_row: bottom + 1)
   if corner != bottom_right { fail Mistake { at: bottom_right, problem: :missing_corner } }
@@ -91,8 +120,8 @@ fn Sweep.close_box(edit self, grid: Grid, bottom_left: Point) -> Point {
   bottom_right
 }
 
-// Goes right from one corner of a box to the next. The box's sides are on `side_row`.
-fn Sweep.find_corner(self, grid: Grid, start: Point, side_row: Int) -> Point? {
+// Goes right from one corner of a box to the next.
+fn Sweep.find_corner(self, grid: Grid, start: Point, sides_go: Direction) -> Point? {
   for column in start.column + 1..grid.row_width(start.row) {
     if @sides.has(column) { continue }
     at = Point { row: start.row, column }
@@ -103,9 +132,8 @@ fn Sweep.find_corner(self, grid: Grid, start: Point, side_row: Int) -> Point? {
       :top_left | :bottom_left | :crossing | :tee => fail Mistake { at, problem: :shared_edge }
       :plus => {
         // If no line leads to it, it's part of a name such as "Age 18+".
-        meets_side = grid.stroke(Point { row: side_row, column }) is some(:vertical | :plus)
         meets_edge = grid.stroke(at.left()) == :horizontal or @is_crossing(grid, at.left())
-        if meets_side or meets_edge { return at }
+        if meets_edge or has_side(grid, at, sides_go) { return at }
       }
     }
   }

@@ -41,6 +41,23 @@ test "corners and crossings may be next to each other" {
   expect boxes_in(drawing) == ["A 0,1 3,5", "C 0,7 2,11", "B 2,0 5,6", "D 3,7 5,11"]
 }
 
+test "a corner may have only names and crossings beside it" {
+  expect boxes_in("+a+\n|+++\n+++|\n +b+") == ["a 0,0 2,2", "b 1,1 3,3"]
+  expect boxes_in(" +a+\n+-+|\n|+-+\n+b+") == ["a 0,1 2,3", "b 1,0 3,2"]
+}
+
+test "pluses that happen to line up aren't a side" {
+  drawing = """
+    +- A -----------+
+    | + wrap + tag  |
+    | + seal + sign |
+    | + ship + bill |
+    +---------------+
+      + ship + bill
+    """
+  expect boxes_in(drawing) == ["A 0,0 4,16"]
+}
+
 test "a name may hide a crossing" {
   drawing = """
     +- A ----+
