@@ -59,15 +59,27 @@ fn Sweep.starts_box(self, grid: Grid, at: Point) -> Bool {
   if grid.stroke(next) == :horizontal and not grid.is_digit(next.right()) { return true }
 
   // Names and crossings can crowd out every plain stroke beside a corner.
-  if not has_side(grid, at, :down) { return false }
   for column in next.column..grid.row_width(at.row) {
-    other = Point { ..at, column }
-    if grid.stroke(other) == :plus and not @sides.has(column) {
-      return has_side(grid, other, :down)
+    end = Point { ..at, column }
+    if grid.stroke(end) == :plus and not @sides.has(column) {
+      return looks_like_edge(grid, at, end)
+        or [at, end].all(corner => has_side(grid, corner, :down))
     }
   }
 
   false
+}
+
+// Whether two pluses are the ends of one word, as in "+Fragile+", but not "A+B+C" or "A+++".
+fn looks_like_edge(grid: Grid, start: Point, end: Point) -> Bool {
+  for column in start.column..end.column {
+    if grid.is_blank(Point { ..start, column }) { return false }
+  }
+
+  end != start.right()
+    and [start.left(), end.right()].all(
+      beside => grid.is_blank(beside) or grid.stroke(beside) is not none
+    )
 }
 
 table Direction | rows: Int {

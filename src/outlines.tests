@@ -80,11 +80,12 @@ test "a name may have spaces, hyphens and pluses, and be in either edge" {
 test "a plus in an instruction isn't a corner" {
   drawing = """
     +- A -----------+
+    | A+++ or A+B+C |
     | 5 kg +-10%    |
     | Wrap + insure |
     +---------------+
     """
-  expect boxes_in(drawing) == ["A 0,0 3,16"]
+  expect boxes_in(drawing) == ["A 0,0 4,16"]
 }
 
 test "a broken outline is refused where it breaks" {
@@ -95,6 +96,12 @@ test "a broken outline is refused where it breaks" {
   expect mistake_in("+- A -+\n|     |") == "broken_side 2,0"
   expect mistake_in("+- A -+\n|     |\n+----+") == "missing_corner 2,6"
   expect mistake_in("+- A -+\n|     |\n+------") == "missing_corner 2,6"
+}
+
+test "a damaged box is refused even if crossings hide both of its sides" {
+  start = "+a--+\n|+b+|\n+---+\n"
+  expect mistake_in("{start}  -+") == "broken_side 3,1"
+  expect mistake_in(start + each(" + +", " ++")) == "unfinished_edge 1,1"
 }
 
 test "boxes can't share an edge or a corner" {
