@@ -1,15 +1,16 @@
 // The reasons for refusing a drawing.
 import ./grid { Point }
 
-pub table Problem | message: Str {
-  no_boxes        | "there are no boxes; start one like this: +-- Fragile --+"
-  unfinished_edge | "the edge that starts here never reaches a corner of its own"
-  broken_side     | "the side of a box breaks off; expected | here"
-  missing_corner  | "expected a box's bottom right corner here"
-  shared_edge     | "outlines join here; boxes may cross, but can't share an edge or a corner"
-  stray_line      | "this line isn't part of a closed box"
-  no_name         | "this box has no name; type one in its top edge, like this: +-- Fragile --+"
-  two_names       | "this box has more than one name, or a line cuts its name in two"
+pub table Problem    | message: Str {
+  no_boxes           | "there are no boxes; start one like this: +-- Fragile --+"
+  unfinished_edge    | "the edge that starts here never reaches a corner of its own"
+  broken_side        | "the side of a box breaks off; expected | here"
+  side_stops_at_edge | "a side stops at another box's edge; it has to cross it, or close before it"
+  missing_corner     | "expected a box's bottom right corner here"
+  shared_edge        | "outlines join here; boxes may cross, but can't share an edge or a corner"
+  stray_line         | "this line isn't part of a closed box"
+  no_name            | "this box has no name; type one in its top edge, like this: +-- Fragile --+"
+  two_names          | "this box has more than one name, or a line cuts its name in two"
 }
 
 pub data Mistake { at: Point, problem: Problem }

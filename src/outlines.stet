@@ -45,7 +45,7 @@ fn Sweep.read_row(edit self, grid: Grid, row: Int) {
   }
 
   if @sides.keys().filter(side => side >= at.column).min() is some(column) {
-    fail Mistake { at: Point { row, column }, problem: :broken_side }
+    fail missing_side(grid, Point { row, column })
   }
 }
 
@@ -116,9 +116,8 @@ fn Sweep.open_box(edit self, grid: Grid, top_left: Point) -> Point {
 fn Sweep.close_box(edit self, grid: Grid, bottom_left: Point) -> Point {
   Point { row: bottom, column: left } = bottom_left
   stroke = grid.stroke(bottom_left)
-  if stroke == :tee { fail Mistake { at: bottom_left, problem: :shared_edge } }
-  (some(:plus | :bottom_left), some(box)) = (stroke, @open_by_left.swap_remove(left))
-    else fail Mistake { at: bottom_left, problem: :broken_side }
+  (some(:plus | :bottom_left), some(box)) =
+    (stroke, @open_by_left.swap_remove(left)) else fail missing_side(grid, bottom_left)
   for side in [left, box.right] { _ = @sides.swap_remove(side) }
 
   bottom_right = Point { row: bottom, column: box.right }
@@ -130,6 +129,17 @@ fn Sweep.close_box(edit self, grid: Grid, bottom_left: Point) -> Point {
   name = only_name(box.labels + @labels(grid, bottom_left, bottom_right), box.top_left)
   @closed.push(NamedBox { name, top: box.top_left.row, left, bottom, right: box.right })
   bottom_right
+}
+
+// Says why a side doesn't reach this point.
+fn missing_side(grid: Grid, at: Point) -> Mistake {
+  if grid.stroke(at) == :tee { return Mistake { at, problem: :shared_edge } }
+  above = Point { ..at, row: at.row - 1 }
+  if [above.left(), above.right()].all(beside => grid.stroke(beside) == :horizontal) {
+    return Mistake { at: above, problem: :side_stops_at_edge }
+  }
+
+  Mistake { at, problem: :broken_side }
 }
 
 // Goes right from one corner of a box to the next.
@@ -173,12 +183,18 @@ fn Sweep.labels(self, grid: Grid, start: Point, end: Point) -> List<Text> {
   var labels = List<Text>(), label_start = start.column + 1
   for column in start.column + 1..=end.column {
     if column < end.column and not @is_line(grid, Point { row: start.row, column }) { continue }
-    label = grid.words(start.row, label_start, column)
+    words = grid.words(start.row, label_start, column)
+    label = without_brackets(words)
     if not label.is_empty() { labels.push(label) }
     label_start = column + 1
   }
 
   labels
+}
+
+fn without_brackets(label: Str) -> Str {
+  inner = label.strip_prefix("[")?.strip_suffix("]") else return label
+  inner.trim()
 }
 
 // Tells an edge's own strokes from the - in "Non-returnable" and the + in "Age 18+".

@@ -77,6 +77,10 @@ test "a name may have spaces, hyphens and pluses, and be in either edge" {
   expect boxes_in("{top}\n|           |\n{bottom}") == ["{name} 0,0 2,12"]
 }
 
+test "a name may be in brackets" {
+  expect boxes_in("+-[ A ]-+\n|       |\n+-------+") == ["A 0,0 2,8"]
+}
+
 test "a plus in an instruction isn't a corner" {
   drawing = """
     +- A -----------+
@@ -110,6 +114,7 @@ test "boxes can't share an edge or a corner" {
   expect mistake_in("+- A -+\n|     |\n+- B -+\n|     |\n+-----+") == "shared_edge 2,0"
   expect mistake_in("┌─ A ─┐\n│     │\n├─ B ─┤\n│     │\n└─────┘") == "shared_edge 2,0"
   expect mistake_in("+-A-+\n|   |\n+---+-B-+\n    |   |\n    +---+") == "shared_edge 2,4"
+  expect mistake_in("+-A-----+\n| +-B-+ |\n| |   | |\n+-+---+-+") == "side_stops_at_edge 3,2"
 }
 
 test "a drawing needs a box, and a box needs one name" {
