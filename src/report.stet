@@ -47,7 +47,11 @@ pub fn Report.add_products(edit self, drawing: Drawing, list: ProductList) {
   @add_section("Uncovered products", product_lines(drawing, uncovered))
   @add_section("Columns that were ignored, since no box has their name", list.unused_columns)
 
-  counts = "{assigned.size} assigned, {conflicted.size} conflicted, {uncovered.size} uncovered"
+  counts = [
+    "{assigned.size.with_commas()} assigned",
+    "{conflicted.size.with_commas()} conflicted",
+    "{uncovered.size.with_commas()} uncovered",
+  ].join(", ")
   @add_paragraph(["{list.products.size.with_noun("product", "products")}: {counts}"])
   if assigned.size < list.products.size { @needs_attention = true }
 }

@@ -1,0 +1,64 @@
+#!/usr/bin/env python3
+"""Runs the built program on 120 boxes woven into a lattice, and 200,000 products."""
+import os
+import subprocess
+
+STRIPS = 60
+PRODUCTS = 200_000
+page = [[" "] * (STRIPS * 14 + 12) for _ in range(STRIPS * 4 + 4)]
+
+
+def write(row, column, text):
+    page[row][column : column + len(text)] = text
+
+
+def draw(name, top, left, bottom, right):
+    for row in range(top, bottom + 1):
+        for column in (left, right):
+            page[row][column] = "|" if page[row][column] == " " else "+"
+    for column in range(left, right + 1):
+        for row in (top, bottom):
+            page[row][column] = "-" if page[row][column] == " " else "+"
+    write(top, left + 2, name)
+
+
+for strip in range(STRIPS):
+    draw(f"H{strip}", strip * 4 + 2, 0, strip * 4 + 4, len(page[0]) - 1)
+    draw(f"V{strip}", 0, strip * 14 + 8, len(page) - 1, strip * 14 + 19)
+    # The two ends of a horizontal strip disagree, and each crossing has its own instruction.
+    write(strip * 4 + 3, 1, "in")
+    write(strip * 4 + 3, len(page[0]) - 4, "out")
+    for other in range(STRIPS):
+        write(strip * 4 + 3, other * 14 + 9, f"bin {strip}/{other}")
+
+with open("drawing.txt", "w") as drawing:
+    drawing.writelines("".join(row) + "\n" for row in page)
+
+expected = []
+with open("products.csv", "w") as products:
+    products.write("sku,traits\n")
+    for number in range(PRODUCTS):
+        across, down = divmod(number // 4 % STRIPS**2, STRIPS)
+        traits, outcome = [
+            (f"H{across};V{down}", f"bin {across}/{down}"),
+            (f"H{across}", "its regions contradict each other"),
+            (f"V{down}", "its region is blank"),
+            (f"V{down};V{(down + 1) % STRIPS}", "the drawing has no such region"),
+        ][number % 4]
+        products.write(f"P{number},{traits}\n")
+        expected.append((f"P{number}", outcome))
+
+run = subprocess.run(
+    [os.environ["PROGRAM"], "drawing.txt", "products.csv"], capture_output=True, text=True
+)
+assert run.returncode == 1, run.stderr
+
+reported = []
+for line in run.stdout.splitlines():
+    if line.startswith("    P"):
+        reported.append((line.split()[0], heading.split(": ")[1]))
+    else:
+        heading = line
+
+assert sorted(reported) == sorted(expected)
+assert run.stdout.endswith("products: 50,000 assigned, 50,000 conflicted, 100,000 uncovered\n")
