@@ -6,6 +6,11 @@
   has to be marked as a comment, with `#`.
 - **Does a blank region give a product a place?** It's taken not to, so the product is uncovered. Nor
   does a blank region contradict another with the same memberships that has an instruction.
+- **What if a product has a trait that no box is named for?** If a `traits` column lists it, the
+  product is uncovered, so that a misspelled "Fragil" isn't handled as not fragile. A column with no
+  box needn't be a trait at all (it could be "In stock"), so it's ignored, and the report names it.
+- **Are two paragraphs in one region a contradiction?** They're taken as one instruction, joined by
+  a semicolon. A paragraph that's repeated counts once.
 - **What if a product is listed twice?** Each row is taken as a product of its own, since names
   needn't be unique.
 
@@ -19,3 +24,22 @@
 4. A product for which the drawing has no instruction is listed as uncovered.
 5. Every product is counted once, as assigned, conflicted or uncovered.
 6. A drawing or a list that can't be read is refused with the place of the mistake, never guessed at.
+
+## Other rules
+- Columns are counted as an editor shows them: tab stops are 8 apart, a wide character takes two,
+  and invisible characters are dropped.
+- An edge may be drawn with `=`, and may have blanks in it. A side may not have a gap.
+- A name may be in square brackets, may hide a crossing, and may be repeated on the same box. Names
+  are compared without regard to case.
+- An instruction can't hold a `|`, a box-drawing corner or more than two dashes in a row. These are
+  refused as stray lines.
+- Inside a box, `#` is ordinary text.
+- Regions that only touch diagonally are separate, and so is a gap that boxes surround.
+- A combination that's drawn but has no instruction is listed under "Blank regions". That alone
+  doesn't change the exit code.
+- A list's cells may be separated by commas, semicolons, tabs or bars. Empty rows are skipped.
+- Yes and no may also be y/n, true/false or 1/0. A blank is refused, since it may mean "not checked".
+- In a `traits` column, traits are separated by `;`, `,` or `|`, and a blank means none. A list can't
+  have both that column and a column for a box.
+- A product is shown by the first column that isn't a trait, along with any named id, sku, product,
+  item, name or title. A row in which these are all blank is refused.
