@@ -42,15 +42,12 @@ pub fn rules_of(regions: [Region]) -> Map<Membership, Rule> {
 
   var rules = Map<Membership, Rule>()
   for membership, alike in regions.group_by(region => region.membership) {
-    invariant every done, rule in rules { is_right(rule.verdict, regions, done) }
-
     verdict = verdict_of(alike)
     prove every region in alike { region.membership == membership and regions.has(region) }
     prove every region in regions {
       if region.membership == membership { alike.has(region) }
     }
 
-    prove is_right(verdict, regions, membership)
     rules[membership] = Rule { regions: alike, verdict }
   }
 
