@@ -7,6 +7,12 @@ pub data Outcome { product: Product, verdict: Verdict }
 
 pub data Audit { assigned: List<Outcome>, conflicted: List<Outcome>, uncovered: List<Outcome> }
 
+spec fn Audit.products(self) -> [Product] {
+  @assigned.map(each => each.product)
+    + @conflicted.map(each => each.product)
+    + @uncovered.map(each => each.product)
+}
+
 // The drawing has no place for a trait that it has no box for. If that trait were ignored, a
 // misspelled "Fragil" would be handled as not fragile.
 spec fn is_deserved(outcome: Outcome, regions: [Region]) -> Bool {
@@ -17,10 +23,7 @@ spec fn is_deserved(outcome: Outcome, regions: [Region]) -> Bool {
 pub fn Audit.new(regions: [Region], products: [Product]) -> Audit {
   // Every product is counted once.
   claim result.assigned.size + result.conflicted.size + result.uncovered.size == products.size
-  claim is_permutation(
-    (result.assigned + result.conflicted + result.uncovered).map(each => each.product),
-    products,
-  )
+  claim is_permutation(result.products(), products)
 
   // Each is in the list that it belongs in.
   claim every each in result.assigned {
@@ -35,7 +38,10 @@ pub fn Audit.new(regions: [Region], products: [Product]) -> Audit {
 
   rules = policy.rules_of(regions)
   var audit = Audit { assigned: [], conflicted: [], uncovered: [] }
-  for product in products {
+  for index, product in products {
+    // This keeps the proof that every product is counted once short.
+    invariant is_permutation(audit.products(), products[..index])
+
     verdict: Verdict = if product.undrawn_traits.is_empty()
         and rules.get(product.membership) is some(rule) {
       rule.verdict
