@@ -32,7 +32,7 @@
 - A name may be in square brackets, may hide a crossing, and may be repeated on the same box. Names
   are compared without regard to case.
 - An instruction can't hold a `|`, a box-drawing corner or more than two dashes in a row. These are
-  refused as stray lines.
+  refused as stray lines. `+-` (unless a digit follows) and `+word+` are read as the start of a box.
 - Inside a box, `#` is ordinary text.
 - Regions that only touch diagonally are separate, and so is a gap that boxes surround.
 - A combination that's drawn but has no instruction is listed under "Blank regions". That alone
