@@ -1,0 +1,153 @@
+// Writes generated product lists with yes-or-no columns, and expects to read back what was written.
+import unicode
+import ./products { BadList, Product, ProductList }
+
+type Role = names_product | holds_trait | other
+
+// Some headings are parts of others, so that only a whole one can match.
+table Column | heading: Str | role: Role {
+  sku        | "sku"        | :names_product
+  title      | "Title"      | :names_product
+  price      | "Price, EUR" | :other
+  stocked    | "Cold store" | :other
+  cold       | "Cold"       | :holds_trait
+  cold_chain | "Cold chain" | :holds_trait
+  eea        | "EEA"        | :holds_trait
+  non_eea    | "Non-EEA"    | :holds_trait
+  adults     | "Âge 18+"    | :holds_trait
+}
+
+table Spelling | yes: Str | no: Str {
+  words        | "yes"    | "no"
+  letters      | "Y"      | "N"
+  logical      | "TRUE"   | "False"
+  digits       | "1"      | "0"
+  padded       | " Yes"   | "no "
+}
+
+table Separator | text: Str {
+  comma         | ","
+  semicolon     | ";"
+  tab           | "\t"
+  bar           | "|"
+}
+
+table Name   | text: Str {
+  plain      | "Mug"
+  punctuated | "Mug, blue; 12\" | tall"
+  two_lines  | "Floor\nmirror"
+  like_a_yes | "1"
+}
+
+type Gap = nothing | empty_line | empty_cells
+type HeadingStyle = as_drawn | capitals
+
+// `answers` has one for each Column, so a column that isn't a trait looks just like one that is.
+type Row { name: Name, answers: [(Bool, Spelling); 9], gap_before: Gap }
+
+type Sheet {
+  column_ranks: [u8; 9],
+  box_ranks: [u8; 9],
+  has_box: [Bool; 9],
+  separator: Separator,
+  heading_style: HeadingStyle,
+  has_crlf: Bool,
+  rows: List<Row>,
+}
+
+fn Sheet.columns(self) -> List<Column> { Column.all.sorted_by(each => @column_ranks[Int(each)]) }
+
+// The drawing has some of the traits, in an order of its own.
+fn Sheet.drawn(self) -> List<Column> {
+  Column.all
+    .filter(each => each is :cold_chain or (each.role is :holds_trait and @has_box[Int(each)]))
+    .sorted_by(each => @box_ranks[Int(each)])
+}
+
+fn Sheet.line_of(self, cells: [Text]) -> Text {
+  written = cells.map(cell => {
+    needs_quotes = cell.contains(@separator.text) or cell.has('"') or cell.has('\n')
+    if needs_quotes { "\"{cell.replace(`"`, `""`)}\"" } else { cell }
+  })
+
+  written.join(@separator.text) + if @has_crlf { "\r\n" } else { "\n" }
+}
+
+fn Sheet.heading(self, column: Column) -> Text {
+  match @heading_style {
+    :as_drawn => column.heading
+    :capitals => unicode.upper(column.heading)
+  }
+}
+
+fn Sheet.gap(self, gap: Gap) -> Text {
+  match gap {
+    :nothing => ""
+    :empty_line => @line_of([])
+    :empty_cells => @line_of(["", "", ""])
+  }
+}
+
+fn Row.cell(self, column: Column) -> Text {
+  if column is :title { return @name.text }
+  (is_yes, spelling) = @answers[Int(column)]
+  if is_yes { spelling.yes } else { spelling.no }
+}
+
+// Returns the file, and what it says.
+fn Sheet.write(self) -> (Text, ProductList) {
+  others = @columns().filter(each => not @drawn().has(each))
+  shown = others.filter(each => each == others[0] or each.role is :names_product)
+
+  var text = @line_of(@columns().map(each => @heading(each))), written = List<Product>()
+  for row in @rows {
+    text.add(@gap(row.gap_before))
+    written.push(Product {
+      line: text.count("\n") + 1,
+      name: shown.map(each => "{row.cell(each).trim()}").join(" "),
+      membership: @drawn().map(each => row.answers[Int(each)].0),
+    })
+
+    text.add(@line_of(@columns().map(each => row.cell(each))))
+  }
+
+  unused_columns = others.filter(each => not shown.has(each)).map(each => @heading(each))
+  (text, ProductList { products: written, unused_columns })
+}
+
+fn Sheet.read(self, text: Str) -> ProductList {
+  products.read(text, @drawn().map(each => "{each.heading}"))
+}
+
+fn Sheet.refusal(self, text: Str) -> products.BadList? {
+  _ = @read(text) catch mistake { return mistake }
+  none
+}
+
+test "each trait is read from its own column, whatever the order" (sheet: Sheet) {
+  (text, written) = sheet.write()
+  expect sheet.read(text) == written
+}
+
+table BadAnswer | text: Str {
+  blank         | ""
+  unsure        | "yes?"
+  unknown       | "n/a"
+  number        | "10"
+}
+
+test "an answer that's neither yes nor no is refused, with its line and its column" (
+  sheet: Sheet,
+  row: Row,
+  place: u8,
+  answer: BadAnswer,
+) {
+  (start, _) = sheet.write()
+  spoiled = sheet.drawn()[place % sheet.drawn().size]
+  cells =
+    sheet.columns().map(each => if each == spoiled { "{answer.text}" } else { row.cell(each) })
+  expect sheet.refusal(start + sheet.line_of(cells)) == products.BadList {
+    line: start.count("\n") + 1,
+    message: "expected yes or no under {sheet.heading(spoiled)}, but found \"{answer.text}\"",
+  }
+}
