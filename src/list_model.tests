@@ -40,7 +40,7 @@ table Name   | text: Str {
 }
 
 type Gap = nothing | empty_line | empty_cells
-type HeadingStyle = as_drawn | capitals
+type HeadingStyle = as_drawn | capitals | spaced_out | wrapped
 
 // `answers` has one for each Column, so a column that isn't a trait looks just like one that is.
 type Row { name: Name, answers: [(Bool, Spelling); 9], gap_before: Gap }
@@ -77,6 +77,8 @@ fn Sheet.heading(self, column: Column) -> Text {
   match @heading_style {
     :as_drawn => column.heading
     :capitals => unicode.upper(column.heading)
+    :spaced_out => column.heading.replace(" ", " \u{a0}")
+    :wrapped => column.heading.replace(" ", "\n")
   }
 }
 

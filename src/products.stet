@@ -80,13 +80,17 @@ fn all_columns(headings: [Text]) -> List<Int> { List.filled_by(headings.size, co
 
 fn find_column(headings: [Text], name: Str, line: Int) -> Int? {
   key = unicode.name_key(name)
-  matches = all_columns(headings).filter(column => unicode.name_key(headings[column]) == key)
+  matches =
+    all_columns(headings).filter(column => unicode.name_key(single_spaced(headings[column])) == key)
   if matches.size > 1 {
     fail BadList { line, message: "more than one column is named {name}" }
   }
 
   matches.first()
 }
+
+// A box's name is read with single spaces, so whatever is to match it has to be too.
+fn single_spaced(name: Str) -> Text { unicode.words(name).join(" ") }
 
 fn Layout.unused_columns(self) -> List<Text> {
   all_columns(@headings)
@@ -128,7 +132,7 @@ const trait_separators = ascii_set(";,|")
 fn traits_by_key(cell: Str) -> Map<Text, Text> {
   var listed = Map<Text, Text>()
   for piece in cell.split_in(trait_separators) {
-    name = unicode.words(piece).join(" ")
+    name = single_spaced(piece)
     if not name.is_empty() { listed[unicode.name_key(name)] = name }
   }
 

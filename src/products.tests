@@ -55,3 +55,9 @@ test "the separator between traits isn't taken for the one between cells" {
   list = read_list("sku{cell}traits\n{row.repeat(each(1, 2, 30))}")
   expect list.products[0].membership == [true, true]
 }
+
+test "a heading's spacing doesn't count, just as a box name's doesn't" {
+  heading = each("Cold  chain", "Cold\u{a0}chain", "\"Cold\nchain\"")
+  expect read("sku,{heading}\nA,yes", ["Cold chain"]).products[0].membership == [true]
+  expect read("sku,traits,{heading}\nA,,yes", ["Cold chain"]) fails BadList { line: 1, .. }
+}
