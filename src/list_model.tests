@@ -39,7 +39,7 @@ table Name   | text: Str {
   like_a_yes | "1"
 }
 
-type Gap = nothing | empty_line | empty_cells
+type Gap = nothing | empty_line | spaces | empty_cells
 type HeadingStyle = as_drawn | capitals | spaced_out | wrapped
 
 // `answers` has one for each Column, so a column that isn't a trait looks just like one that is.
@@ -86,6 +86,7 @@ fn Sheet.gap(self, gap: Gap) -> Text {
   match gap {
     :nothing => ""
     :empty_line => @line_of([])
+    :spaces => @line_of(["  "])
     :empty_cells => @line_of(["", "", ""])
   }
 }

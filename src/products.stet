@@ -16,13 +16,32 @@ pub data ProductList { products: List<Product>, unused_columns: List<Text> }
 pub data BadList { line: Int, message: Text }
 
 pub fn read(text: Str, trait_names: [Text]) -> ProductList {
-  var reader = csv.reader(text, csv.guess_separator(text))
-  headings = next_row(edit reader) else fail BadList { line: 1, message: "there's no header row" }
-  layout = layout_of(headings, trait_names, reader.line)
+  var reader = csv.reader(text, separator_of(text, trait_names))
+  layout = read_header(edit reader, trait_names)
 
   var products = List<Product>()
   while next_row(edit reader) is some(cells) { products.push(layout.product(cells, reader.line)) }
   ProductList { products, unused_columns: layout.unused_columns() }
+}
+
+const separators: [csv.Separator; 4] = [',', ';', '\t', '|']
+
+// One short row can mislead the guess, so the others are tried if it makes no sense of the header.
+fn separator_of(text: Str, trait_names: [Text]) -> csv.Separator {
+  guess = csv.guess_separator(text)
+  if has_header(text, guess, trait_names) { return guess }
+  separators.first_where(each => has_header(text, each, trait_names)) else guess
+}
+
+fn has_header(text: Str, separator: csv.Separator, trait_names: [Text]) -> Bool {
+  var reader = csv.reader(text, separator)
+  _ = read_header(edit reader, trait_names) catch _ { return false }
+  true
+}
+
+fn read_header(edit reader: csv.Reader, trait_names: [Text]) -> Layout {
+  headings = next_row(edit reader) else fail BadList { line: 1, message: "there's no header row" }
+  layout_of(headings, trait_names, reader.line)
 }
 
 // Trims the cells, and passes over the empty rows that spreadsheets leave.

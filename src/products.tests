@@ -61,3 +61,9 @@ test "a heading's spacing doesn't count, just as a box name's doesn't" {
   expect read("sku,{heading}\nA,yes", ["Cold chain"]).products[0].membership == [true]
   expect read("sku,traits,{heading}\nA,,yes", ["Cold chain"]) fails BadList { line: 1, .. }
 }
+
+test "a short row doesn't make the separator between traits look like the one between cells" {
+  rows = "A,Fragile;Imported\n".repeat(3)
+  expect read_list("sku,traits\n \n{rows}").products.map(each => each.line) == [3, 4, 5]
+  expect mistake_in("sku,traits\nSofa\n{rows}") == "2: expected 2 cells, but found 1"
+}
