@@ -21,7 +21,13 @@ Options is cli.Cli { drawing as "DRAWING", products as "PRODUCTS" }
 type Refusal { message: Text }
 
 fn read_text(file: cli.File) -> Text {
-  io.read_text(file.path()) catch e { fail Refusal { message: "{e.unquoted()}" } }
+  bytes = io.read(file.path()) catch e { fail Refusal { message: "{e.unquoted()}" } }
+  if bytes.find_invalid_utf8() is some(at) {
+    line = bytes[..at].count(byte => byte == '\n') + 1
+    fail Refusal { message: "{file.path()}: line {line}: this isn't UTF-8 text" }
+  }
+
+  bytes.into_text() else panic("no byte was invalid")
 }
 
 fn read_drawing(file: cli.File) -> Drawing {

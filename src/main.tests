@@ -148,6 +148,14 @@ test "a drawing that can't be read is refused" with scenarios {
   })
 }
 
+test "a file that isn't UTF-8 is refused with the line that shows it" with scenarios {
+  with_examples(() => {
+    write_file("latin1", concat(["name,traits\nMug,\nCaf", [0xe9], " table,\n"]))
+    expect run_command(each("latin1", "handling.txt latin1"))
+      == refused("latin1: line 3: this isn't UTF-8 text")
+  })
+}
+
 test "a reader that goes away ends the tool with 141" with scenarios {
   with_examples(() => {
     process = start_command("handling.txt")
