@@ -4,105 +4,41 @@ import ./audit { Audit }
 import ./drawings
 import ./grid { Grid }
 import ./outlines
+import ./pages { Cell, Outline, Page, Style }
 import ./policy { Verdict }
 import ./products
 
-const page_size = 24
+const page_size = 25
 
 type Offset = Int where 0 <= it <= 11
 type Name = a | b | c
 type Note = blank | x | y
 
-table Style    | corners: [Str; 4]    | horizontal: Str | vertical: Str | crossing: Str {
-  pluses       | ["+", "+", "+", "+"] | "-"             | "|"           | "+"
-  edges_on_top | ["+", "+", "+", "+"] | "-"             | "|"           | "-"
-  sides_on_top | ["+", "+", "+", "+"] | "-"             | "|"           | "|"
-  box_drawing  | ["┌", "┐", "└", "┘"] | "─"             | "│"           | "┼"
-}
-
 type Shape { name: Name, top: Offset, left: Offset, extra_height: Offset, extra_width: Offset }
 
-fn Shape.bottom(self) -> Int { @top + 2 + @extra_height }
-
-fn Shape.right(self) -> Int { @left + 2 + @extra_width }
-
-type Cell = (Int, Int)
-
-fn Shape.corners(self) -> List<Cell> {
-  [(@top, @left), (@top, @right()), (@bottom(), @left), (@bottom(), @right())]
-}
-
-fn Shape.edges(self) -> List<Cell> {
-  [@top, @bottom()].flat_map(row => List.filled_by(@extra_width + 3, step => (row, @left + step)))
-}
-
-fn Shape.sides(self) -> List<Cell> {
-  [@left, @right()].flat_map(side => List.filled_by(@extra_height + 3, step => (@top + step, side)))
-}
-
-type Page { shapes: List<Shape> = [], ink: Map<Cell, Text> = Map() }
-
 // Leaves out a box that would share a line with an earlier one, or that can't show every name.
-fn Page.draw(edit self, shape: Shape, style: Style) {
-  var ink = @ink
-  for (cells, own, across) in [
-    (shape.edges(), style.horizontal, style.vertical),
-    (shape.sides(), style.vertical, style.horizontal),
-  ] {
-    for cell in cells {
-      if @ink.get(cell) is some(drawn) and (drawn != across or shape.corners().has(cell)) { return }
-      ink[cell] = if @ink.has(cell) { style.crossing } else { own }
+fn page_of(shapes: [Shape], style: Style) -> Page {
+  var page = Page { height: page_size, width: page_size }
+  for Shape { name, top, left, extra_height, extra_width } in shapes {
+    outline = Outline {
+      name: name.name,
+      top,
+      left,
+      bottom: top + 2 + extra_height,
+      right: left + 2 + extra_width,
     }
+
+    free =
+      outline.edges().filter(cell => not page.ink.has(cell) and not outline.corners().has(cell))
+    if not free.is_empty() and page.draw(outline, style) { page.ink[free[0]] = name.name }
   }
 
-  for index, corner in shape.corners() { ink[corner] = style.corners[index] }
-  free = shape.edges().filter(cell => not @ink.has(cell) and not shape.corners().has(cell))
-  ink[free.first() else return] = shape.name.name
-  @ink = ink
-  @shapes.push(shape)
-}
-
-fn Page.text(self) -> Text {
-  var text = ""
-  for row in 0..=page_size {
-    var line = ""
-    for column in 0..=page_size { line.add(@ink.get((row, column)) else " ") }
-    text.add("{line.trim_end()}\n")
-  }
-
-  text
-}
-
-// Floods the page, and returns one cell of each region.
-fn Page.region_cells(self) -> List<Cell> {
-  var seen = Set.of(@ink.keys()), found = List<Cell>()
-  for row in 0..=page_size {
-    for column in 0..=page_size {
-      if seen.has((row, column)) { continue }
-      found.push((row, column))
-      var waiting: List<Cell> = [(row, column)]
-      while waiting.pop() is some((y, x)) {
-        if -1 <= y <= page_size + 1 and -1 <= x <= page_size + 1 and seen.add((y, x)) {
-          waiting.extend([(y - 1, x), (y + 1, x), (y, x - 1), (y, x + 1)])
-        }
-      }
-    }
-  }
-
-  found
+  page
 }
 
 // The names of the boxes around a cell, as in "a;c".
-fn Page.names_around(self, cell: Cell) -> Text {
-  around =
-    @shapes.filter(each => each.top < cell.0 < each.bottom() and each.left < cell.1 < each.right())
-  Name.all.filter(name => around.any(each => each.name == name)).map(name => name.name).join(";")
-}
-
-fn page_of(shapes: [Shape], style: Style) -> Page {
-  var page = Page {}
-  for shape in shapes { page.draw(shape, style) }
-  page
+fn traits_at(page: Page, cell: Cell) -> Text {
+  Set.of(page.names_around(cell)).keys().sorted().join(";")
 }
 
 test "the boxes that are found are those that were drawn" (shapes: [Shape; 16], style: Style) {
@@ -110,9 +46,7 @@ test "the boxes that are found are those that were drawn" (shapes: [Shape; 16], 
   text = page.text()
   found =
     outlines.find_boxes(Grid(text)).map(box => (box.top, box.left, box.bottom, box.right, box.name))
-  drawn: List<(Int, Int, Int, Int, Text)> = page.shapes.map(
-    each => (Int(each.top), Int(each.left), each.bottom(), each.right(), "{each.name.name}")
-  )
+  drawn = page.outlines.map(each => (each.top, each.left, each.bottom, each.right, each.name))
   expect found == drawn.sorted()
 }
 
@@ -124,11 +58,12 @@ test "each combination of traits gets what was typed for it" (
   style: Style,
 ) {
   var page = page_of(shapes, style), typed = List<(Text, Note)>()
-  for index, cell in page.region_cells() {
+  for index, cells in page.regions() {
+    cell = cells.first_where(each => page.has(each)) else continue
     note = notes[index % notes.size]
     if note is :blank { continue }
     page.ink[cell] = note.name
-    typed.push_unique((page.names_around(cell), note))
+    typed.push_unique((traits_at(page, cell), note))
   }
 
   drawing = drawings.read(page.text())
