@@ -30,7 +30,10 @@
   and invisible characters are dropped.
 - An edge may be drawn with `=`, and may have blanks in it. A side may not have a gap.
 - A name may be in square brackets, may hide a crossing, and may be repeated on the same box. Names
-  are compared without regard to case.
+  are compared without regard to case or spacing.
+- A name may hold `+` and single dashes, so a dashed edge (`- - -`) is read as part of it. Two dashes
+  in a row, or one beside a corner or a crossing, belong to the edge.
+- A crossing that could as well be a name's sign, as in `-- Grade A+ --`, is refused.
 - An instruction can't hold a `|`, a box-drawing corner or more than two dashes in a row. These are
   refused as stray lines. `+-` (unless a digit follows) and `+word+` are read as the start of a box.
 - Inside a box, `#` is ordinary text.

@@ -11,6 +11,7 @@ pub table Problem    | message: Str {
   stray_line         | "this line isn't part of a closed box"
   no_name            | "this box has no name; type one in its top edge, like this: +-- Fragile --+"
   two_names          | "this box has more than one name, or a line cuts its name in two"
+  unclear_crossing   | "this could be a crossing or part of the name; move the name clear of it"
 }
 
 pub data Mistake { at: Point, problem: Problem }

@@ -182,7 +182,12 @@ fn check_corners(grid: Grid, start: Point, end: Point, outer_row: Int) {
 fn Sweep.labels(self, grid: Grid, start: Point, end: Point) -> List<Text> {
   var labels = List<Text>(), label_start = start.column + 1
   for column in start.column + 1..=end.column {
-    if column < end.column and not @is_line(grid, Point { row: start.row, column }) { continue }
+    at = Point { row: start.row, column }
+    if at != end and not @is_line(grid, at, [start, end]) { continue }
+    if @is_crossing(grid, at) and could_be_in_name(grid, at, start, end) {
+      fail Mistake { at, problem: :unclear_crossing }
+    }
+
     words = grid.words(start.row, label_start, column)
     label = without_brackets(words)
     if not label.is_empty() { labels.push(label) }
@@ -198,9 +203,31 @@ fn without_brackets(label: Str) -> Str {
 }
 
 // Tells an edge's own strokes from the - in "Non-returnable" and the + in "Age 18+".
-fn Sweep.is_line(self, grid: Grid, at: Point) -> Bool {
-  if grid.stroke(at) != :horizontal { return @is_crossing(grid, at) }
-  grid.stroke(at.left()) is not none or grid.stroke(at.right()) is not none
+fn Sweep.is_line(self, grid: Grid, at: Point, corners: [Point]) -> Bool {
+  if @is_crossing(grid, at) { return true }
+  grid.stroke(at) == :horizontal and [at.left(), at.right()].any(beside => {
+    grid.stroke(beside) == :horizontal or corners.has(beside) or @is_crossing(grid, beside)
+  })
+}
+
+// Whether a crossing could as well be the sign in "Grade A+", which is another trait than
+// "Grade A". It could if it touches a word, and no line runs on from it.
+fn could_be_in_name(grid: Grid, at: Point, start: Point, end: Point) -> Bool {
+  if grid.stroke(at) is not some(:plus | :horizontal) { return false }
+
+  var dashes = if grid.stroke(at) == :horizontal { 1 } else { 0 }, touches_word = false
+  for step in [-1, 1] {
+    var next = Point { ..at, column: at.column + step }
+    while grid.stroke(next) is some(stroke) {
+      if stroke is :horizontal { dashes += 1 }
+      if dashes > 1 or next == start or next == end { return false }
+      next.column += step
+    }
+
+    if not grid.is_blank(next) { touches_word = true }
+  }
+
+  touches_word
 }
 
 fn only_name(labels: [Text], at: Point) -> Text {

@@ -77,6 +77,22 @@ test "a name may have spaces, hyphens and pluses, and be in either edge" {
   expect boxes_in("{top}\n|           |\n{bottom}") == ["{name} 0,0 2,12"]
 }
 
+test "a dash beside a name's own plus is part of the name" {
+  expect boxes_in("+- Rh+- -+\n|        |\n+--------+") == ["Rh+- 0,0 2,9"]
+}
+
+test "a sign that could be a crossing is refused, and not dropped from the name" {
+  drawing = """
+    +- Grade A ---+
+    |  +- Grade Bxx --+
+    +--+----------+   |
+       +--------------+
+    """
+  expect mistake_in(drawing.replace("xx", each("B+", "B-", "++"))) == "unclear_crossing 1,14"
+  expect mistake_in(drawing.replace("xx -", " -18")) == "unclear_crossing 1,14"
+  expect boxes_in(drawing.replace("xx ", each(" + ", "-+-", "-| ")))[1] == "Grade B 1,3 3,18"
+}
+
 test "a name may be in brackets" {
   expect boxes_in("+-[ A ]-+\n|       |\n+-------+") == ["A 0,0 2,8"]
 }
