@@ -59,15 +59,26 @@ fn Sweep.starts_box(self, grid: Grid, at: Point) -> Bool {
   if grid.stroke(next) == :horizontal and not grid.is_digit(next.right()) { return true }
 
   // Names and crossings can crowd out every plain stroke beside a corner.
-  for column in next.column..grid.row_width(at.row) {
-    end = Point { ..at, column }
-    if grid.stroke(end) == :plus and not @sides.has(column) {
-      return looks_like_edge(grid, at, end)
-        or [at, end].all(corner => has_side(grid, corner, :down))
-    }
+  var end = @next_plus(grid, at) else return false
+  if looks_like_edge(grid, at, end) { return true }
+  if grid.stroke(at.below()) is none { return false }
+
+  // The first pluses may be part of the name.
+  while not (has_side(grid, at, end) and has_side(grid, end, at)) {
+    end = @next_plus(grid, end) else return false
   }
 
-  false
+  true
+}
+
+// Returns the next plus in the row that isn't on a side.
+fn Sweep.next_plus(self, grid: Grid, after: Point) -> Point? {
+  for column in after.column + 1..grid.row_width(after.row) {
+    at = Point { ..after, column }
+    if grid.stroke(at) == :plus and not @sides.has(column) { return at }
+  }
+
+  none
 }
 
 // Whether two pluses are the ends of one word, as in "+Fragile+", but not "A+B+C" or "A+++".
@@ -82,27 +93,34 @@ fn looks_like_edge(grid: Grid, start: Point, end: Point) -> Bool {
     )
 }
 
-table Direction | rows: Int {
-  up            | -1
-  down          | 1
-}
-
-// Whether a side leaves this point, and comes out beyond any edges that cross it straight away.
-fn has_side(grid: Grid, corner: Point, direction: Direction) -> Bool {
-  var at = corner, has_crossed = false
+// Whether a side goes down from a top corner, through any edges that cross it straight away. It
+// has to come out beyond them, or end in a corner that's level with one under `other_corner`.
+fn has_side(grid: Grid, corner: Point, other_corner: Point) -> Bool {
+  var at = corner.below(), has_crossed = false
   loop {
-    at.row += direction.rows
     stroke = grid.stroke(at) else return false
+    if stroke is :vertical { return true }
+
     neighbors = [at.left(), at.right()].count(beside => not grid.is_blank(beside))
-    if stroke is :vertical or (stroke is :plus and has_crossed and neighbors > 0) { return true }
-    if neighbors < 2 { return false }
+    ends = [at, Point { ..at, column: other_corner.column }]
+    is_corner = stroke is :plus and has_crossed and neighbors > 0
+    if is_corner and ends.all(end => could_end_side(grid, end)) { return true }
+
+    is_in_word = [at.left(), at.right()].all(beside => grid.stroke(beside) is none)
+    if neighbors < 2 or is_in_word { return false }
+    at = at.below()
     has_crossed = true
   }
 }
 
+// A corner that's missing counts, so that the box is refused at that place.
+fn could_end_side(grid: Grid, at: Point) -> Bool {
+  grid.stroke(at) is (none | some(:plus)) and grid.stroke(at.below()) != :vertical
+}
+
 // Follows a top edge, and returns the corner at its end.
 fn Sweep.open_box(edit self, grid: Grid, top_left: Point) -> Point {
-  top_right = @find_corner(grid, top_left, :down)
+  top_right = @find_corner(grid, top_left, at => has_side(grid, at, top_left))
     else fail Mistake { at: top_left, problem: :unfinished_edge }
   check_corners(grid, top_left, top_right, outer_row: top_left.row - 1)
 
@@ -121,7 +139,7 @@ fn Sweep.close_box(edit self, grid: Grid, bottom_left: Point) -> Point {
   for side in [left, box.right] { _ = @sides.swap_remove(side) }
 
   bottom_right = Point { row: bottom, column: box.right }
-  corner = @find_corner(grid, bottom_left, :up)
+  corner = @find_corner(grid, bottom_left, at => at == bottom_right)
     else fail Mistake { at: bottom_right, problem: :missing_corner }
   check_corners(grid, bottom_left, corner, outer_row: bottom + 1)
   if corner != bottom_right { fail Mistake { at: bottom_right, problem: :missing_corner } }
@@ -143,7 +161,7 @@ fn missing_side(grid: Grid, at: Point) -> Mistake {
 }
 
 // Goes right from one corner of a box to the next.
-fn Sweep.find_corner(self, grid: Grid, start: Point, sides_go: Direction) -> Point? {
+fn Sweep.find_corner(self, grid: Grid, start: Point, meets_side: fn(Point) -> Bool) -> Point? {
   for column in start.column + 1..grid.row_width(start.row) {
     if @sides.has(column) { continue }
     at = Point { row: start.row, column }
@@ -155,7 +173,7 @@ fn Sweep.find_corner(self, grid: Grid, start: Point, sides_go: Direction) -> Poi
       :plus => {
         // If no line leads to it, it's part of a name such as "Age 18+".
         meets_edge = grid.stroke(at.left()) == :horizontal or @is_crossing(grid, at.left())
-        if meets_edge or has_side(grid, at, sides_go) { return at }
+        if meets_edge or meets_side(at) { return at }
       }
     }
   }

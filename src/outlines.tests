@@ -58,6 +58,40 @@ test "pluses that happen to line up aren't a side" {
   expect boxes_in(drawing) == ["A 0,0 4,16"]
 }
 
+test "words with pluses that line up aren't a box" {
+  drawing = """
+    +- A -----------+
+    | wrap+tag+seal |
+    | wrap+tag+ship |
+    | wrap+tag+bill |
+    +---------------+
+    """
+  expect boxes_in(drawing) == ["A 0,0 4,16"]
+}
+
+test "a name's plus isn't a corner, even in line with another box's" {
+  drawing = """
+    +- A+ ------+
+    |+-- B ----+|
+    ||  +- C -+||
+    ||  |     |||
+    ||  +-----+||
+    |+---------+|
+    +- A+ ------+
+    """
+  expect boxes_in(drawing) == ["A+ 0,0 6,12", "B 1,1 5,11", "C 2,4 4,10"]
+}
+
+test "a name's plus doesn't hide a corner that has no dash beside it" {
+  drawing = """
+    +- A ---------+
+    |  + Grade B+ ---+
+    +-------------+  |
+       +-------------+
+    """
+  expect boxes_in(drawing) == ["A 0,0 2,14", "Grade B+ 1,3 3,17"]
+}
+
 test "a name may hide a crossing" {
   drawing = """
     +- A ----+
