@@ -55,7 +55,7 @@ fn Sweep.starts_box(self, grid: Grid, at: Point) -> Bool {
   if grid.stroke(at.below()) == :vertical { return true }
 
   var next = at.right()
-  while @sides.has(next.column) { next = next.right() }
+  while @sides.has(next.column) and grid.stroke(next) != :horizontal { next = next.right() }
   if grid.stroke(next) == :horizontal and not grid.is_digit(next.right()) { return true }
 
   // Names and crossings can crowd out every plain stroke beside a corner.
@@ -100,6 +100,7 @@ fn has_side(grid: Grid, corner: Point, other_corner: Point) -> Bool {
   loop {
     stroke = grid.stroke(at) else return false
     if stroke is :vertical { return true }
+    if stroke is :top_left | :top_right { return false }
 
     neighbors = [at.left(), at.right()].count(beside => not grid.is_blank(beside))
     ends = [at, Point { ..at, column: other_corner.column }]

@@ -80,6 +80,15 @@ test "a name's plus isn't a corner, even in line with another box's" {
     +- A+ ------+
     """
   expect boxes_in(drawing) == ["A+ 0,0 6,12", "B 1,1 5,11", "C 2,4 4,10"]
+
+  side_by_side = """
+    ┌─ A+ ──┐
+    │┌B┐┌C┐ │
+    ││ ││ │ │
+    │└─┘└─┘ │
+    └───────┘
+    """
+  expect boxes_in(side_by_side) == ["A+ 0,0 4,8", "B 1,1 3,3", "C 1,4 3,6"]
 }
 
 test "a name's plus doesn't hide a corner that has no dash beside it" {
@@ -90,6 +99,18 @@ test "a name's plus doesn't hide a corner that has no dash beside it" {
        +-------------+
     """
   expect boxes_in(drawing) == ["A 0,0 2,14", "Grade B+ 1,3 3,17"]
+}
+
+test "a corner's only dash may be a crossing" {
+  drawing = """
+     +- A ---+
+     |      +- C -+
+    +---- B ---+  |
+    ||      +-----+
+    +----------+
+     +-------+
+    """
+  expect boxes_in(drawing) == ["A 0,1 5,9", "C 1,8 3,14", "B 2,0 4,11"]
 }
 
 test "a name may hide a crossing" {
