@@ -36,6 +36,8 @@
 - A crossing that could as well be a name's sign, as in `-- Grade A+ --`, is refused.
 - An instruction can't hold a `|`, a box-drawing corner or more than two dashes in a row. These are
   refused as stray lines. `+-` (unless a digit follows) and `+word+` are read as the start of a box.
+- A `+` in a name or an instruction that has two strokes straight under it may be taken for a corner,
+  and a corner with no dash beside it and no `|` under it may be missed. The drawing is then refused.
 - Inside a box, `#` is ordinary text.
 - Regions that only touch diagonally are separate, and so is a gap that boxes surround.
 - A combination that's drawn but has no instruction is listed under "Blank regions". That alone

@@ -19,7 +19,7 @@ pub fn Outline.edges(self) -> List<Cell> {
   [@top, @bottom].flat_map(row => List.filled_by(@right - @left + 1, step => (row, @left + step)))
 }
 
-fn Outline.sides(self) -> List<Cell> {
+pub fn Outline.sides(self) -> List<Cell> {
   [@left, @right].flat_map(side => List.filled_by(@bottom - @top + 1, step => (@top + step, side)))
 }
 
