@@ -8,8 +8,32 @@ pub data Trait { name: Text, boxes: List<NamedBox> }
 // For each of a drawing's traits in turn, whether a region or a product has it.
 pub type Membership = List<Bool>
 
+pub spec fn is_same_name(one: Str, other: Str) -> Bool {
+  unicode.name_key(one) == unicode.name_key(other)
+}
+
+// Each box has one of the names, each name is a box's, and no name is there twice.
+pub spec fn names_each_once(names: [Text], boxes: [NamedBox]) -> Bool {
+  (every box in boxes {
+    any name in names { is_same_name(box.name, name) }
+  })
+    and (every name in names {
+      any box in boxes { box.name == name }
+    })
+    and every later in 0..names.size {
+      every earlier in 0..later { not is_same_name(names[earlier], names[later]) }
+    }
+}
+
 // Returns the traits in the order of their first boxes, and spelled as those are.
 pub fn traits_of(boxes: [NamedBox]) -> List<Trait> {
+  // A trait holds all of the boxes with its name, and no others.
+  claim every each in result {
+    each.boxes == boxes.filter(box => is_same_name(box.name, each.name))
+  }
+
+  claim names_each_once(result.map(each => each.name), boxes)
+
   by_name = boxes.group_by(box => unicode.name_key(box.name))
   by_name.map((_, same_name) => Trait { name: same_name[0].name, boxes: same_name })
 }
