@@ -7,3 +7,8 @@ pub data NamedBox { name: Text, top: Int, left: Int, bottom: Int, right: Int }
 pub fn NamedBox.contains(self, at: Point) -> Bool {
   @top < at.row < @bottom and @left < at.column < @right
 }
+
+pub spec fn NamedBox.is_drawn_on(self, at: Point) -> Bool {
+  ((at.row == @top or at.row == @bottom) and @left <= at.column <= @right)
+    or ((at.column == @left or at.column == @right) and @top <= at.row <= @bottom)
+}
