@@ -65,7 +65,7 @@ spec fn Span.avoids(self, lines: [Span]) -> Bool {
   @start < @end and every line in lines { not @overlaps(line) }
 }
 
-spec fn is_covered(spans: [Span], at: Point) -> Bool {
+pub spec fn is_covered(spans: [Span], at: Point) -> Bool {
   any span in spans { span.covers(at) }
 }
 
