@@ -46,9 +46,7 @@ fn read_products(file: cli.File, drawing: Drawing) -> ProductList {
 
 fn make_report(options: Options) -> Report {
   drawing = read_drawing(options.drawing)
-  var findings = Report(drawing)
-  if options.products is some(file) { findings.add_products(drawing, read_products(file, drawing)) }
-  findings
+  Report(drawing, options.products.map(file => read_products(file, drawing)))
 }
 
 fn main() -> u8 {
@@ -57,9 +55,9 @@ fn main() -> u8 {
     return io.report(2, "boxrules: {system.unquoted_line(refusal.message)}")
   }
 
-  io.with_stdout(add => add(findings.text)) catch e {
+  io.with_stdout(add => add(findings.text())) catch e {
     return io.report(3, "boxrules: the output is incomplete: {e}")
   }
 
-  if findings.needs_attention { 1 } else { 0 }
+  if findings.needs_attention() { 1 } else { 0 }
 }

@@ -3,30 +3,53 @@ import printf
 import ./audit { Audit, Outcome }
 import ./drawings { Drawing, Region }
 import ./policy
-import ./products { ProductList }
+import ./products { Product, ProductList }
+import ./traits { Membership }
 import ./wording { condition, listed }
 
-pub type Report { pub readonly text: Text = "", pub readonly needs_attention: Bool = false }
+// A heading, and the lines that are indented under it.
+data Entry { heading: Text, details: List<Text> }
 
-pub fn Report.new(drawing: Drawing) -> Report {
-  var rules = List<Text>(), contradictions = List<Text>(), blanks = List<Text>()
+pub type Report {
+  rules: List<Entry> = [],
+  contradictions: List<Entry> = [],
+  blanks: List<Entry> = [],
+  products: ProductSections? = none,
+}
+
+data ProductSections {
+  assigned: List<Entry>,
+  conflicted: List<Entry>,
+  uncovered: List<Entry>,
+  unused_columns: List<Text>,
+  totals: Totals,
+}
+
+data Totals { products: Int, assigned: Int, conflicted: Int, uncovered: Int }
+
+pub fn Report.new(drawing: Drawing, list: ProductList?) -> Report {
+  var report = Report { products: list.map(given => ProductSections(drawing, given)) }
   for membership, rule in policy.rules_of(drawing.regions) {
-    heading = "If a product is {condition(drawing.trait_names, membership)}:"
+    heading = rule_heading(drawing, membership)
     match rule.verdict {
-      :assigned(instruction) => rules += under(heading, [instruction])
+      :assigned(instruction) => report.rules.push(Entry { heading, details: [instruction] })
       :conflicted => {
         typed = rule.regions.filter(region => region.instruction is not none)
-        contradictions += under(heading, typed.map(located))
+        report.contradictions.push(Entry { heading, details: typed.map(located) })
       }
-      :uncovered => blanks += under(heading, rule.regions.map(located))
+      :uncovered => report.blanks.push(Entry { heading, details: rule.regions.map(located) })
     }
   }
 
-  var report = Report { needs_attention: not contradictions.is_empty() }
-  report.add_section("Rules", rules)
-  report.add_section("Contradictions", contradictions)
-  report.add_section("Blank regions", blanks)
   report
+}
+
+pub fn Report.needs_attention(self) -> Bool {
+  not @contradictions.is_empty() or (@products is some(sections) and sections.totals.uncovered > 0)
+}
+
+fn rule_heading(drawing: Drawing, membership: Membership) -> Text {
+  "If a product is {condition(drawing.trait_names, membership)}:"
 }
 
 fn located(region: Region) -> Text {
@@ -40,34 +63,32 @@ fn located(region: Region) -> Text {
   }
 }
 
-pub fn Report.add_products(edit self, drawing: Drawing, list: ProductList) {
+fn ProductSections.new(drawing: Drawing, list: ProductList) -> ProductSections {
   Audit { assigned, conflicted, uncovered } = Audit(drawing.regions, list.products)
-  @add_section("Assigned products", product_lines(drawing, assigned))
-  @add_section("Conflicted products", product_lines(drawing, conflicted))
-  @add_section("Uncovered products", product_lines(drawing, uncovered))
-  @add_section("Columns that were ignored, since no box has their name", list.unused_columns)
-
-  counts = [
-    "{assigned.size.with_commas()} assigned",
-    "{conflicted.size.with_commas()} conflicted",
-    "{uncovered.size.with_commas()} uncovered",
-  ].join(", ")
-  @add_paragraph(["{list.products.size.with_noun("product", "products")}: {counts}"])
-  if assigned.size < list.products.size { @needs_attention = true }
+  ProductSections {
+    assigned: product_entries(drawing, assigned),
+    conflicted: product_entries(drawing, conflicted),
+    uncovered: product_entries(drawing, uncovered),
+    unused_columns: list.unused_columns,
+    totals: Totals {
+      products: list.products.size,
+      assigned: assigned.size,
+      conflicted: conflicted.size,
+      uncovered: uncovered.size,
+    },
+  }
 }
 
 // Products with the same traits have the same outcome, so they share a heading.
-fn product_lines(drawing: Drawing, outcomes: [Outcome]) -> List<Text> {
-  var lines = List<Text>()
-  for _, alike in outcomes.group_by(
-    each => (each.product.membership, each.product.undrawn_traits)
-  ) {
-    names = alike.map(each => "{each.product.name} (line {each.product.line})")
-    lines += under(explain(drawing, alike[0]), names)
-  }
-
-  lines
+fn product_entries(drawing: Drawing, outcomes: [Outcome]) -> List<Entry> {
+  by_traits = outcomes.group_by(each => (each.product.membership, each.product.undrawn_traits))
+  by_traits.map((_, alike) => Entry {
+    heading: explain(drawing, alike[0]),
+    details: alike.map(each => label(each.product)),
+  })
 }
+
+fn label(product: Product) -> Text { "{product.name} (line {product.line})" }
 
 fn explain(drawing: Drawing, outcome: Outcome) -> Text {
   membership = outcome.product.membership
@@ -84,14 +105,41 @@ fn explain(drawing: Drawing, outcome: Outcome) -> Text {
   "{condition(drawing.trait_names + undrawn, membership + undrawn.map(_ => true))}: {reason}"
 }
 
-fn under(heading: Text, lines: [Text]) -> List<Text> { [heading] + lines.map(line => "  {line}") }
+pub fn Report.text(self) -> Text {
+  var text = ""
+  add_section(edit text, "Rules", @rules)
+  add_section(edit text, "Contradictions", @contradictions)
+  add_section(edit text, "Blank regions", @blanks)
 
-// A section with nothing in it is left out.
-fn Report.add_section(edit self, title: Text, lines: [Text]) {
-  if not lines.is_empty() { @add_paragraph(under(title, lines)) }
+  sections = @products else return text
+  add_section(edit text, "Assigned products", sections.assigned)
+  add_section(edit text, "Conflicted products", sections.conflicted)
+  add_section(edit text, "Uncovered products", sections.uncovered)
+  ignored = sections.unused_columns.map(heading => Entry { heading, details: [] })
+  add_section(edit text, "Columns that were ignored, since no box has their name", ignored)
+  start_paragraph(edit text, sections.totals.describe())
+  text
 }
 
-fn Report.add_paragraph(edit self, lines: [Text]) {
-  if not @text.is_empty() { @text.add("\n") }
-  for line in lines { @text.add("{printf.replace_control_chars(line)}\n") }
+fn Totals.describe(self) -> Text {
+  counts = [
+    "{@assigned.with_commas()} assigned",
+    "{@conflicted.with_commas()} conflicted",
+    "{@uncovered.with_commas()} uncovered",
+  ].join(", ")
+  "{@products.with_noun("product", "products")}: {counts}"
+}
+
+// A section with nothing in it is left out.
+fn add_section(edit text: Text, title: Str, entries: [Entry]) {
+  if not entries.is_empty() { start_paragraph(edit text, title) }
+  for entry in entries {
+    text.add("  {printf.replace_control_chars(entry.heading)}\n")
+    for detail in entry.details { text.add("    {printf.replace_control_chars(detail)}\n") }
+  }
+}
+
+fn start_paragraph(edit text: Text, line: Str) {
+  if not text.is_empty() { text.add("\n") }
+  text.add("{line}\n")
 }
