@@ -20,6 +20,10 @@ spec fn is_deserved(outcome: Outcome, regions: [Region]) -> Bool {
   is_right(outcome.verdict, regions, outcome.product.membership)
 }
 
+pub spec fn has_no_place(product: Product, regions: [Region]) -> Bool {
+  product.undrawn_traits.size > 0 or is_right(:uncovered, regions, product.membership)
+}
+
 pub fn Audit.new(regions: [Region], products: [Product]) -> Audit {
   // Every product is counted once.
   claim result.assigned.size + result.conflicted.size + result.uncovered.size == products.size
@@ -35,6 +39,7 @@ pub fn Audit.new(regions: [Region], products: [Product]) -> Audit {
   }
 
   claim every each in result.uncovered { each.verdict is :uncovered and is_deserved(each, regions) }
+  claim (result.uncovered.size > 0) == any product in products { has_no_place(product, regions) }
 
   rules = policy.rules_of(regions)
   var audit = Audit { assigned: [], conflicted: [], uncovered: [] }

@@ -50,6 +50,11 @@ fn make_report(options: Options) -> Report {
 }
 
 fn main() -> u8 {
+  // The exit code says whether the report needs attention, unless the report couldn't be written.
+  claim every make_report(_) returned made {
+    result == 3 or result == if made.needs_attention() { 1 } else { 0 }
+  }
+
   options = cli.read<Options>("boxrules") catch e { return cli.report(e) }
   findings = make_report(options) catch refusal {
     return io.report(2, "boxrules: {system.unquoted_line(refusal.message)}")

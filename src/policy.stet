@@ -18,7 +18,7 @@ pub spec fn is_right(verdict: Verdict, regions: [Region], membership: Membership
   }
 }
 
-spec fn has_contradiction(regions: [Region], membership: Membership) -> Bool {
+pub spec fn has_contradiction(regions: [Region], membership: Membership) -> Bool {
   any one in regions {
     any other in regions {
       one.membership == membership and other.membership == membership and disagree(one, other)
@@ -39,6 +39,9 @@ pub data Rule { regions: List<Region>, verdict: Verdict }
 pub fn rules_of(regions: [Region]) -> Map<Membership, Rule> {
   claim every region in regions { result.has(region.membership) }
   claim every membership, rule in result { is_right(rule.verdict, regions, membership) }
+  claim every membership, rule in result {
+    rule.regions == regions.filter(region => region.membership == membership)
+  }
 
   var rules = Map<Membership, Rule>()
   for membership, alike in regions.group_by(region => region.membership) {

@@ -1,8 +1,8 @@
 // Writes what was found, as sections with blank lines between them.
 import printf
-import ./audit { Audit, Outcome }
+import ./audit { Audit, Outcome, has_no_place }
 import ./drawings { Drawing, Region }
-import ./policy
+import ./policy { has_contradiction }
 import ./products { Product, ProductList }
 import ./traits { Membership }
 import ./wording { condition, listed }
@@ -27,14 +27,63 @@ data ProductSections {
 
 data Totals { products: Int, assigned: Int, conflicted: Int, uncovered: Int }
 
+spec fn typed_regions(drawing: Drawing, membership: Membership) -> [Region] {
+  alike = drawing.regions.filter(region => region.membership == membership)
+  alike.filter(region => region.instruction is not none)
+}
+
 pub fn Report.new(drawing: Drawing, list: ProductList?) -> Report {
+  // A contradiction is reported with all of its places, and nothing else is reported as one.
+  claim every region in drawing.regions {
+    if has_contradiction(drawing.regions, region.membership) {
+      any entry in result.contradictions {
+        entry.heading == rule_heading(drawing, region.membership)
+          and entry.details == typed_regions(drawing, region.membership).map(located)
+      }
+    }
+  }
+
+  claim every entry in result.contradictions {
+    any region in drawing.regions {
+      has_contradiction(drawing.regions, region.membership)
+        and entry.heading == rule_heading(drawing, region.membership)
+    }
+  }
+
+  // No instruction is given as a rule if it's disputed, or was typed for other traits.
+  claim every entry in result.rules {
+    any region in drawing.regions {
+      not has_contradiction(drawing.regions, region.membership)
+        and entry.heading == rule_heading(drawing, region.membership)
+        and entry.details is [instruction]
+        and region.instruction == instruction
+    }
+  }
+
+  claim result.needs_attention()
+    == ((any region in drawing.regions { has_contradiction(drawing.regions, region.membership) })
+      or (list is some(given)
+        and any product in given.products { has_no_place(product, drawing.regions) }))
+
+  rules = policy.rules_of(drawing.regions)
   var report = Report { products: list.map(given => ProductSections(drawing, given)) }
-  for membership, rule in policy.rules_of(drawing.regions) {
+  for membership, rule in rules {
+    invariant every region in drawing.regions {
+      if has_contradiction(drawing.regions, region.membership)
+          and not _rest.has(region.membership) {
+        any entry in report.contradictions {
+          entry.heading == rule_heading(drawing, region.membership)
+            and entry.details == typed_regions(drawing, region.membership).map(located)
+        }
+      }
+    }
+
     heading = rule_heading(drawing, membership)
     match rule.verdict {
       :assigned(instruction) => report.rules.push(Entry { heading, details: [instruction] })
       :conflicted => {
         typed = rule.regions.filter(region => region.instruction is not none)
+        prove typed == typed_regions(drawing, membership)
         report.contradictions.push(Entry { heading, details: typed.map(located) })
       }
       :uncovered => report.blanks.push(Entry { heading, details: rule.regions.map(located) })
