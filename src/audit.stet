@@ -7,7 +7,7 @@ pub data Outcome { product: Product, verdict: Verdict }
 
 pub data Audit { assigned: List<Outcome>, conflicted: List<Outcome>, uncovered: List<Outcome> }
 
-spec fn Audit.products(self) -> [Product] {
+pub spec fn Audit.products(self) -> [Product] {
   @assigned.map(each => each.product)
     + @conflicted.map(each => each.product)
     + @uncovered.map(each => each.product)

@@ -55,6 +55,8 @@ fn main() -> u8 {
     result == 3 or result == if made.needs_attention() { 1 } else { 0 }
   }
 
+  claim every make_report(_) returned made { result == 3 or io.printed() == made.text().bytes }
+
   options = cli.read<Options>("boxrules") catch e { return cli.report(e) }
   findings = make_report(options) catch refusal {
     return io.report(2, "boxrules: {system.unquoted_line(refusal.message)}")

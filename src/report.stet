@@ -65,6 +65,8 @@ pub fn Report.new(drawing: Drawing, list: ProductList?) -> Report {
       or (list is some(given)
         and any product in given.products { has_no_place(product, drawing.regions) }))
 
+  claim result.products == list.map(given => ProductSections(drawing, given))
+
   rules = policy.rules_of(drawing.regions)
   var report = Report { products: list.map(given => ProductSections(drawing, given)) }
   for membership, rule in rules {
@@ -112,8 +114,31 @@ fn located(region: Region) -> Text {
   }
 }
 
+spec fn lines_of(entries: [Entry]) -> [Text] { entries.flat_map(entry => entry.details) }
+
 fn ProductSections.new(drawing: Drawing, list: ProductList) -> ProductSections {
+  // The three sections have one line for each product, and no others.
+  claim is_permutation(
+    lines_of(result.assigned) + lines_of(result.conflicted) + lines_of(result.uncovered),
+    list.products.map(label),
+  )
+
+  // Each section shows its own part of the audit.
+  spec audit = Audit(drawing.regions, list.products)
+  claim result.assigned == product_entries(drawing, audit.assigned)
+    and result.conflicted == product_entries(drawing, audit.conflicted)
+    and result.uncovered == product_entries(drawing, audit.uncovered)
+
+  // The totals count the lines above them, and add up to the whole list.
+  claim result.totals.assigned == lines_of(result.assigned).size
+    and result.totals.conflicted == lines_of(result.conflicted).size
+    and result.totals.uncovered == lines_of(result.uncovered).size
+  claim result.totals.products == list.products.size
+    and result.totals.assigned + result.totals.conflicted + result.totals.uncovered
+      == list.products.size
+
   Audit { assigned, conflicted, uncovered } = Audit(drawing.regions, list.products)
+  proof permutation_map(audit.products(), list.products, label)
   ProductSections {
     assigned: product_entries(drawing, assigned),
     conflicted: product_entries(drawing, conflicted),
@@ -130,11 +155,60 @@ fn ProductSections.new(drawing: Drawing, list: ProductList) -> ProductSections {
 
 // Products with the same traits have the same outcome, so they share a heading.
 fn product_entries(drawing: Drawing, outcomes: [Outcome]) -> List<Entry> {
+  claim is_permutation(lines_of(result), outcomes.map(each => each.product).map(label))
+
+  // A product is only listed under the explanation for one with exactly its traits.
+  claim every entry in result {
+    any first in outcomes {
+      entry.heading == explain(drawing, first)
+        and entry.details
+          == outcomes
+            .filter(each => has_same_traits(each.product, first.product))
+            .map(each => label(each.product))
+    }
+  }
+
+  groups = group_by_traits(outcomes)
+  var entries = List<Entry>()
+  for index, alike in groups {
+    invariant lines_of(entries)
+      == groups[..index].flat_map(group => group).map(each => label(each.product))
+
+    entries.push(Entry {
+      heading: explain(drawing, alike[0]),
+      details: alike.map(each => label(each.product)),
+    })
+  }
+
+  proof permutation_map(groups.flat_map(group => group), outcomes, each => label(each.product))
+  prove outcomes.map(each => each.product).map(label) == outcomes.map(each => label(each.product))
+  entries
+}
+
+fn group_by_traits(outcomes: [Outcome]) -> List<List<Outcome>> {
+  claim is_permutation(result.flat_map(group => group), outcomes)
+  claim every group in result {
+    group.size > 0
+      and group == outcomes.filter(each => has_same_traits(each.product, group[0].product))
+  }
+
   by_traits = outcomes.group_by(each => (each.product.membership, each.product.undrawn_traits))
-  by_traits.map((_, alike) => Entry {
-    heading: explain(drawing, alike[0]),
-    details: alike.map(each => label(each.product)),
-  })
+  spec joined = by_traits.values().flat_map(group => group)
+  prove every one: Outcome { joined.count_of(one) == outcomes.count_of(one) } by {
+    sum_by_groups(
+      outcomes,
+      each => (each.product.membership, each.product.undrawn_traits),
+      by_traits,
+      each => Int(identical(each, one)),
+    )
+    sum_by_pieces(joined, by_traits.values(), each => Int(identical(each, one)))
+  }
+
+  by_traits.values()
+}
+
+spec fn has_same_traits(one: Product, other: Product) -> Bool {
+  one.membership == other.membership and one.undrawn_traits == other.undrawn_traits
 }
 
 fn label(product: Product) -> Text { "{product.name} (line {product.line})" }
