@@ -33,6 +33,14 @@ END
 expect_exit 0 "$PROGRAM" drawing.txt
 diff expected out
 
+# Not every system has this device, on which every write fails.
+if [ -c /dev/full ]; then
+  expect_exit 3 sh -c '"$PROGRAM" drawing.txt > /dev/full'
+  expect_text err 'the output is incomplete'
+fi
+
+expect_exit 2 "$PROGRAM"
+
 expect_exit 2 "$PROGRAM" missing
 expect_text err 'no such file or folder'
 
