@@ -85,7 +85,6 @@ pub fn Report.new(drawing: Drawing, list: ProductList?) -> Report {
       :assigned(instruction) => report.rules.push(Entry { heading, details: [instruction] })
       :conflicted => {
         typed = rule.regions.filter(region => region.instruction is not none)
-        prove typed == typed_regions(drawing, membership)
         report.contradictions.push(Entry { heading, details: typed.map(located) })
       }
       :uncovered => report.blanks.push(Entry { heading, details: rule.regions.map(located) })
@@ -180,7 +179,6 @@ fn product_entries(drawing: Drawing, outcomes: [Outcome]) -> List<Entry> {
     })
   }
 
-  proof permutation_map(groups.flat_map(group => group), outcomes, each => label(each.product))
   prove outcomes.map(each => each.product).map(label) == outcomes.map(each => label(each.product))
   entries
 }

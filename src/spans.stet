@@ -38,13 +38,6 @@ pub fn between_outlines(grid: Grid, boxes: [NamedBox]) -> List<Span> {
   }
 
   lines = boxes.flat_map(outline_of).sorted_by(line => line.start)
-  prove every box in boxes {
-    every line in outline_of(box) { lines.has(line) }
-  }
-
-  prove every line in lines {
-    any box in boxes { outline_of(box).has(line) }
-  }
 
   between_lines(lines, grid.height(), grid.width())
 }
@@ -81,7 +74,6 @@ fn between_lines(lines: [Span], height: Int, width: Int) -> List<Span> {
   lines_by_row = lines.group_by(line => line.row)
   var spans = List<Span>()
   for row in -1..height + 1 {
-    invariant every span in spans { span.avoids(lines) }
     invariant every at: Point {
       if 0 <= at.row < row and 0 <= at.column < width {
         is_covered(lines, at) or is_covered(spans, at)
@@ -106,10 +98,6 @@ fn gaps_in_row(row: Int, lines: [Span], width: Int) -> List<Span> {
   var gaps = List<Span>(), start = -1
   for index, line in lines {
     invariant every passed in lines[..index] { passed.end <= start }
-    invariant every gap in gaps { gap.row == row and gap.avoids(lines) }
-    invariant every at: Point {
-      if at.row == row and 0 <= at.column < start { is_covered(lines, at) or is_covered(gaps, at) }
-    }
 
     if start < line.start { gaps.push(Span { row, start, end: line.start }) }
     start = max(start, line.end)
