@@ -50,7 +50,7 @@ fn make_report(options: Options) -> Report {
 }
 
 fn main() -> u8 {
-  // The exit code says whether the report needs attention, unless the report couldn't be written.
+  // Unless output was lost, the report is printed, and the exit code says if it needs attention.
   claim every make_report(_) returned made {
     result == 3 or result == if made.needs_attention() { 1 } else { 0 }
   }

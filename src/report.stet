@@ -202,7 +202,13 @@ fn group_by_traits(outcomes: [Outcome]) -> List<List<Outcome>> {
     sum_by_pieces(joined, by_traits.values(), each => Int(identical(each, one)))
   }
 
-  by_traits.values()
+  // This moves the groups, where values() would copy every product.
+  spec values = by_traits.values()
+  var groups = List<List<Outcome>>()
+  pairs = by_traits.into_list()
+  for (_, group) in take pairs { groups.push(group) }
+  prove identical(groups, values)
+  groups
 }
 
 spec fn has_same_traits(one: Product, other: Product) -> Bool {
