@@ -68,6 +68,30 @@ test "a contradiction is reported with both of its places" with scenarios {
   })
 }
 
+test "a contradiction's places are all listed, even those that agree" with scenarios {
+  drawing = """
+    +- A --+ +- A --+ +- a --+ +- A --+
+    | Wrap | |      | | Tag  | | wrap | Ship
+    +------+ +------+ +------+ +------+
+    """
+  stdout = """
+    Rules
+      If a product is not A:
+        Ship
+
+    Contradictions
+      If a product is A:
+        "Wrap" at line 2, column 3
+        "Tag" at line 2, column 21
+        "wrap" at line 2, column 30
+
+    """
+  with_examples(() => {
+    write_file("four.txt", drawing)
+    expect run_command("four.txt") == CommandResult { exit_code: 1, stdout }
+  })
+}
+
 test "products that the drawing has no place for are listed separately" with scenarios {
   stdout = """
     {handling_rules}
