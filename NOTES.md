@@ -10,9 +10,12 @@
   product is uncovered, so that a misspelled "Fragil" isn't handled as not fragile. A column with no
   box needn't be a trait at all (it could be "In stock"), so it's ignored, and the report names it.
 - **Are two paragraphs in one region a contradiction?** They're taken as one instruction, joined by
-  a semicolon. A paragraph that's repeated counts once.
+  a semicolon. A paragraph that's repeated counts once. Two regions only agree if they have the same
+  paragraphs in the same order.
 - **What if a product is listed twice?** Each row is taken as a product of its own, since names
   needn't be unique.
+- **If a side crosses `-- Grade A+ --` at the `+`, is the box Grade A or Grade A+?** It could be
+  either, so it's refused. In `Grade A+--` or `Grade A + --`, it's taken as a crossing.
 
 ## Rules that must always hold
 1. An instruction belongs to exactly the boxes that are drawn around it. The shape where two boxes
@@ -33,7 +36,6 @@
   are compared without regard to case or spacing.
 - A name may hold `+` and single dashes, so a dashed edge (`- - -`) is read as part of it. Two dashes
   in a row, or one beside a corner or a crossing, belong to the edge.
-- A crossing that could as well be a name's sign, as in `-- Grade A+ --`, is refused.
 - An instruction can't hold a `|`, a box-drawing corner or more than two dashes in a row. These are
   refused as stray lines. `+-` (unless a digit follows) and `+word+` are read as the start of a box.
 - A `+` in a name or an instruction that has two strokes straight under it may be taken for a corner,

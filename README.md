@@ -60,7 +60,7 @@ refused, and 3 if the report couldn't be written.
 - All the text in a region is its instruction. **Text outside every box is the instruction for
   products with none of the traits,** so start a title or a comment with `#`.
 - Two regions contradict each other if they have the same traits and different instructions. Case,
-  spacing and line breaks don't count as differences.
+  spacing and line breaks within a paragraph don't count as differences.
 
 ## The product list
 It's a UTF-8 CSV file with a header, and one product on each row. Give it either:
@@ -69,15 +69,37 @@ It's a UTF-8 CSV file with a header, and one product on each row. Give it either
   with no box is uncovered.
 
 ## How far to trust it
-**Proved,** for whatever boxes, regions and products have been read:
-- A place in the drawing has a trait exactly when it's inside one of that trait's boxes.
+The proofs start from the boxes, instructions and products that have been read, and are about runs
+that finish. Indexes and arithmetic are checked at run time.
+
+**Proved of the drawing:**
+- A trait holds all of the boxes with its name, and no others. Every box is in just one trait.
+- Every cell that isn't on an outline is in a region. A region has a trait exactly when it's inside
+  one of that trait's boxes, and that holds for each of its cells.
 - A combination of traits is a contradiction exactly when two of its regions disagree.
+
+**Proved of the products:**
 - An assigned product's instruction comes from a region with exactly its traits, and no other such
   region disagrees. A conflicted product's regions do disagree. An uncovered product has no region
   with an instruction, or has a trait with no box.
 - Every product is in exactly one of those three lists, once.
 
-**Only tested:** following the outlines, matching their names, finding the regions and their text,
-reading the list, refusing bad files, and writing the report. Generated drawings, whole and damaged,
-are compared with a model that knows what was drawn. The largest test has 120 boxes and 200,000
-products.
+**Proved of the report,** as far as its entries and totals, before they're laid out as text:
+- Every contradiction has an entry with all the places where its instructions are typed. Nothing
+  else is called a contradiction, and no rule is given for a combination that is one.
+- Every product has one line, in the section for its list, grouped with those that have its traits.
+- The totals count those lines, and add up to the number of products.
+- Once both files are read, the exit code is 1 if there's a contradiction or an uncovered product,
+  and 0 if there's neither, unless it's 3. That it's 3 just when output is lost is only tested.
+
+**Only tested,** by examples, and by comparing generated inputs with models that know what was written:
+- Following the outlines and reading their names, in drawings that are whole, damaged or crowded.
+- That each region is one whole connected piece, and reading its instruction and where that starts.
+  Generated instructions have several words, lines and paragraphs. They and the names have `+` and `-`.
+- Reading the list, with a `traits` column or with yes-or-no columns in any order.
+- Refusing a bad file with the place of the mistake. A crowded drawing that's good can be refused
+  too (see NOTES.md).
+- The report's wording and layout, and that it has every rule and blank region. All that's printed is
+  compared with a model's.
+
+The largest test has 120 boxes and 200,000 products.
