@@ -91,6 +91,16 @@ test "a name's plus isn't a corner, even in line with another box's" {
   expect boxes_in(side_by_side) == ["A+ 0,0 4,8", "B 1,1 3,3", "C 1,4 3,6"]
 }
 
+test "a name in both edges keeps its plus when another edge runs between them" {
+  drawing = """
+    +---------- Age 18+ --+
+    | Card  +-- B -----------+
+    +---------- Age 18+ --+  |
+            +----------------+
+    """
+  expect boxes_in(drawing) == ["Age 18+ 0,0 2,22", "B 1,8 3,25"]
+}
+
 test "a name's plus doesn't hide a corner that has no dash beside it" {
   drawing = """
     +- A ---------+
