@@ -128,7 +128,7 @@ fn cells_from(start: Cell, count: Int) -> List<Cell> {
 }
 
 // The text all goes in its first cell, so that no later side takes a hyphen for an edge to cross.
-fn write(edit page: Page, start: Cell, text: Str) {
+pub fn write(edit page: Page, start: Cell, text: Str) {
   for cell in cells_from(start, text.char_count()) { page.ink[cell] = "" }
   page.ink[start] = text
 }

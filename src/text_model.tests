@@ -1,9 +1,11 @@
 // Reads generated drawings whose names and instructions have several words, pluses and hyphens.
 import ./drawings { Drawing }
-import ./sketches { Drawn, DrawnRegion, Sketch, name_set }
+import ./grid { Grid }
+import ./outlines
+import ./pages { Outline, Page, Style }
+import ./sketches { Drawn, DrawnRegion, Name, Sketch, name_set, write }
 
 fn expect_same(drawing: Drawing, drawn: Drawn) {
-  //DEBUG
   expect drawing.trait_names == drawn.trait_names
   regions = drawing.regions.map(region => {
     var names = List<Text>()
@@ -35,4 +37,24 @@ test "text that runs into a line is read as it was meant, or refused" (sketch: S
   drawn = sketch.draw(:crowded)
   drawing = drawings.read(drawn.text) catch _ { return }
   expect_same(drawing, drawn)
+}
+
+fn outlines_in(page: Page) -> List<Outline> {
+  outlines.find_boxes(Grid(page.text())).map(box => {
+    Outline { name: box.name, top: box.top, left: box.left, bottom: box.bottom, right: box.right }
+  })
+}
+
+// Each plus in the name then stands on two strokes, as a corner does.
+test "any name is read whole if it's in both edges, with another edge between them" {
+  name = each(Name.all).text
+  style = each(Style.all)
+  var page = Page { height: 5, width: 30 }
+  expect page.draw(Outline { name, top: 0, left: 0, bottom: 2, right: 24 }, style)
+  expect page.draw(Outline { name: "B", top: 1, left: 3, bottom: 4, right: 28 }, style)
+  write(edit page, (4, 6), "B")
+
+  start = 22 - name.size - each(1..=3)
+  for row in [0, 2] { write(edit page, (row, start), " {name} ") }
+  expect outlines_in(page) == page.outlines
 }
