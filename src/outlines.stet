@@ -95,7 +95,8 @@ fn looks_like_edge(grid: Grid, start: Point, end: Point) -> Bool {
 
 // Whether a side goes down from a top corner, through any edges that cross it straight away. It
 // has to come out beyond them, or end in a corner that's level with one under `other_corner`.
-fn has_side(grid: Grid, corner: Point, other_corner: Point) -> Bool {
+// With `needs_edge`, an edge has to lead to that corner from the left.
+fn has_side(grid: Grid, corner: Point, other_corner: Point, needs_edge: Bool = false) -> Bool {
   var at = corner.below(), has_crossed = false
   loop {
     stroke = grid.stroke(at) else return false
@@ -104,7 +105,10 @@ fn has_side(grid: Grid, corner: Point, other_corner: Point) -> Bool {
 
     neighbors = [at.left(), at.right()].count(beside => not grid.is_blank(beside))
     ends = [at, Point { ..at, column: other_corner.column }]
-    is_corner = stroke is :plus and has_crossed and neighbors > 0
+    is_corner = stroke is :plus
+      and has_crossed
+      and neighbors > 0
+      and (not needs_edge or has_edge_to(grid, at, other_corner.column))
     if is_corner and ends.all(end => could_end_side(grid, end)) { return true }
 
     is_in_word = [at.left(), at.right()].all(beside => grid.stroke(beside) is none)
@@ -114,6 +118,13 @@ fn has_side(grid: Grid, corner: Point, other_corner: Point) -> Bool {
   }
 }
 
+// Whether a line leads right to this plus, and not a word, as one does to both of those in "C++".
+fn has_edge_to(grid: Grid, plus: Point, left: Int) -> Bool {
+  var at = plus
+  while at.column > left and grid.stroke(at) == :plus { at = at.left() }
+  grid.stroke(at) is not none
+}
+
 // A corner that's missing counts, so that the box is refused at that place.
 fn could_end_side(grid: Grid, at: Point) -> Bool {
   grid.stroke(at) is (none | some(:plus)) and grid.stroke(at.below()) != :vertical
@@ -121,7 +132,8 @@ fn could_end_side(grid: Grid, at: Point) -> Bool {
 
 // Follows a top edge, and returns the corner at its end.
 fn Sweep.open_box(edit self, grid: Grid, top_left: Point) -> Point {
-  top_right = @find_corner(grid, top_left, at => has_side(grid, at, top_left))
+  // A name's plus may be above a crossing and another name's plus, but no edge leads to either.
+  top_right = @find_corner(grid, top_left, at => has_side(grid, at, top_left, needs_edge: true))
     else fail Mistake { at: top_left, problem: :unfinished_edge }
   check_corners(grid, top_left, top_right, outer_row: top_left.row - 1)
 
