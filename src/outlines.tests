@@ -158,6 +158,16 @@ test "a sign that could be a crossing is refused, and not dropped from the name"
   expect boxes_in(drawing.replace("xx ", each(" + ", "-+-", "-| ")))[1] == "Grade B 1,3 3,18"
 }
 
+test "a sign after a wide character isn't dropped from the name either" {
+  drawing = """
+    +- 甲级 --+
+    |  +- 甲级+ --+
+    +--+------+   |
+       +----------+
+    """
+  expect mistake_in(drawing) == "unclear_crossing 1,10"
+}
+
 test "a name may be in brackets" {
   expect boxes_in("+-[ A ]-+\n|       |\n+-------+") == ["A 0,0 2,8"]
 }
