@@ -12,6 +12,31 @@ test "columns are counted as an editor shows them" {
   expect has_side_at("\u{feff}a\u{200b}|", 1)
 }
 
+// What's typed, and the ASCII that it looks most like.
+table Piece  | typed: Str | plain: Str {
+  letter     | "é"        | "e"
+  wide       | "易"       | "xx"
+  emoji      | "📦"       | "xx"
+  space      | " "        | " "
+  wide_space | "\u{3000}" | "  "
+  no_break   | "\u{a0}"   | " "
+  plus       | "+"        | "+"
+  digit      | "5"        | "5"
+}
+
+// Outlines are followed by these questions alone, so they're found alike in any script.
+test "each column is what it looks like" (pieces: List<Piece>) {
+  typed = Grid(pieces.map(piece => piece.typed).join(""))
+  plain = Grid(pieces.map(piece => piece.plain).join(""))
+  expect typed.width() == plain.width()
+  for column in 0..plain.width() {
+    at = Point { row: 0, column }
+    expect typed.is_blank(at) == plain.is_blank(at)
+    expect typed.stroke(at) == plain.stroke(at)
+    expect typed.is_digit(at) == plain.is_digit(at)
+  }
+}
+
 test "words are read back whole, with single spaces" {
   expect Grid("|  易碎 \u{a0} cafe\u{301} |").words(0, 1, 15) == "易碎 cafe\u{301}"
 }
