@@ -39,7 +39,8 @@ table stroke_of(character: Char) -> Stroke? {
   _                        => none
 }
 
-// Each cell is one column wide. A wide character is followed by an empty cell.
+// Each cell is one column wide. A wide character is followed by an empty cell, which isn't blank,
+// and a wide space by a space.
 pub type Grid { rows: List<List<Str>> }
 
 // A line that starts with # is a comment, and becomes a blank row.
@@ -62,8 +63,9 @@ fn cells_of(line: Str) -> List<Str> {
       continue
     }
 
+    rest = if unicode.trim(character).is_empty() { " " } else { "" }
     for column in 0..unicode.display_width(character) {
-      cells.push(if column == 0 { character } else { "" })
+      cells.push(if column == 0 { character } else { rest })
     }
   }
 
@@ -87,7 +89,10 @@ pub fn Grid.stroke(self, at: Point) -> Stroke? {
   stroke_of(character)
 }
 
-pub fn Grid.is_blank(self, at: Point) -> Bool { unicode.trim(@cell(at)).is_empty() }
+pub fn Grid.is_blank(self, at: Point) -> Bool {
+  cell = @cell(at)
+  not cell.is_empty() and unicode.trim(cell).is_empty()
+}
 
 pub fn Grid.is_digit(self, at: Point) -> Bool { @cell(at).get(0) is some('0'..='9') }
 
