@@ -73,6 +73,10 @@ test "all the text in a region is one instruction" {
   expect regions_in(text) == ["A:Wrap twice; Re-pack -- 2 + 2 = 4", "AB:", ":"]
 }
 
+test "what's left of a deleted emoji isn't an instruction" {
+  expect read("+- A -+\n| \u{fe0f}    |\n+-----+").regions[0].instruction is none
+}
+
 test "outside the boxes, # starts a comment" {
   text = """
     # +-- Old --+

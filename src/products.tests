@@ -67,3 +67,8 @@ test "a short row doesn't make the separator between traits look like the one be
   expect read_list("sku,traits\n \n{rows}").products.map(each => each.line) == [3, 4, 5]
   expect mistake_in("sku,traits\nSofa\n{rows}") == "2: expected 2 cells, but found 1"
 }
+
+test "a name that was pasted with an invisible character still matches its box" {
+  expect read_list("sku,traits\nA,Fragile\u{200b}").products[0].membership == [true, false]
+  expect read_list("sku,Fragile\u{200b},Imported\nA,y,n").products[0].membership == [true, false]
+}
