@@ -1,5 +1,4 @@
 // Reads a drawing: its traits, the regions that its outlines make, and what's typed in each.
-import unicode
 import ./boxes { NamedBox }
 import ./grid { Grid, Point, is_comment }
 import ./mistakes { Mistake }
@@ -7,6 +6,7 @@ import ./outlines
 import ./spans {
   Span, are_on_one_side, between_outlines, connected_groups, is_covered, is_open_cell,
 }
+import ./spelling { key_of }
 import ./traits { Membership, Trait, is_same_name, membership_at, names_each_once, traits_of }
 
 const max_dashes_in_text = 2  // People type -- for a dash, but any more make a line.
@@ -102,7 +102,7 @@ fn read_region(grid: Grid, traits: [Trait], area: [Span]) -> Region {
 fn instruction_in(grid: Grid, typed: [Span]) -> Text {
   paragraphs =
     connected_groups(typed).map(lines => lines.map(line => text_in(grid, line)).join(" "))
-  paragraphs.group_by(each => unicode.name_key(each)).map((_, repeats) => repeats[0]).join("; ")
+  paragraphs.group_by(each => key_of(each)).map((_, repeats) => repeats[0]).join("; ")
 }
 
 fn text_in(grid: Grid, span: Span) -> Text { grid.words(span.row, span.start, span.end) }

@@ -1,5 +1,6 @@
 // Lays a drawing's text out in rows and columns, as an editor with a fixed-width font shows it.
 import unicode
+import ./spelling { looks_blank, single_spaced }
 
 const tab_width = 8
 
@@ -63,7 +64,7 @@ fn cells_of(line: Str) -> List<Str> {
       continue
     }
 
-    rest = if unicode.trim(character).is_empty() { " " } else { "" }
+    rest = if looks_blank(character) { " " } else { "" }
     for column in 0..unicode.display_width(character) {
       cells.push(if column == 0 { character } else { rest })
     }
@@ -91,7 +92,7 @@ pub fn Grid.stroke(self, at: Point) -> Stroke? {
 
 pub fn Grid.is_blank(self, at: Point) -> Bool {
   cell = @cell(at)
-  not cell.is_empty() and unicode.trim(cell).is_empty()
+  not cell.is_empty() and looks_blank(cell)
 }
 
 pub fn Grid.is_digit(self, at: Point) -> Bool { @cell(at).get(0) is some('0'..='9') }
@@ -100,5 +101,5 @@ pub fn Grid.is_digit(self, at: Point) -> Bool { @cell(at).get(0) is some('0'..='
 pub fn Grid.words(self, row: Int, start: Int, end: Int) -> Text {
   var text = ""
   for column in start..min(end, @row_width(row)) { text.add(@cell(Point { row, column })) }
-  unicode.words(text).join(" ")
+  single_spaced(text)
 }

@@ -4,10 +4,10 @@
 // read from the top down, keeping track of the columns that have a box's side running down them.
 // An edge goes straight through those columns, and can only turn elsewhere. That's why the
 // rectangle where two boxes overlap is never taken for a third.
-import unicode
 import ./boxes { NamedBox }
 import ./grid { Grid, Point }
 import ./mistakes { Mistake }
+import ./spelling { key_of }
 
 // Returns the boxes in the reading order of their top left corners.
 pub fn find_boxes(grid: Grid) -> List<NamedBox> {
@@ -263,9 +263,7 @@ fn could_be_in_name(grid: Grid, at: Point, start: Point, end: Point) -> Bool {
 
 fn only_name(labels: [Text], at: Point) -> Text {
   name = labels.first() else fail Mistake { at, problem: :no_name }
-  if labels.any(label => unicode.name_key(label) != unicode.name_key(name)) {
-    fail Mistake { at, problem: :two_names }
-  }
+  if labels.any(label => key_of(label) != key_of(name)) { fail Mistake { at, problem: :two_names } }
 
   name
 }

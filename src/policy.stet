@@ -1,6 +1,6 @@
 // Decides what a drawing says about each combination of traits.
-import unicode
 import ./drawings { Region }
+import ./spelling { key_of }
 import ./traits { Membership }
 
 pub type Verdict = assigned(Text) | conflicted | uncovered
@@ -27,9 +27,7 @@ pub spec fn has_contradiction(regions: [Region], membership: Membership) -> Bool
 }
 
 spec fn disagree(one: Region, other: Region) -> Bool {
-  one.instruction is some(a)
-    and other.instruction is some(b)
-    and unicode.name_key(a) != unicode.name_key(b)
+  one.instruction is some(a) and other.instruction is some(b) and key_of(a) != key_of(b)
 }
 
 // All the regions that have one membership, and what they come to.
@@ -72,7 +70,7 @@ fn verdict_of(alike: [Region]) -> Verdict {
 
   instructions = alike.filter_map(region => region.instruction)
   first = instructions.first() else return :uncovered
-  if instructions.all(each => unicode.name_key(each) == unicode.name_key(first)) {
+  if instructions.all(each => key_of(each) == key_of(first)) {
     :assigned(first)
   } else {
     :conflicted

@@ -2,6 +2,7 @@
 // one column that lists them.
 import csv
 import unicode
+import ./spelling { key_of, single_spaced }
 import ./traits { Membership }
 
 pub data Product {
@@ -73,9 +74,8 @@ fn layout_of(headings: [Text], trait_names: [Text], line: Int) -> Layout {
   traits = find_trait_columns(headings, trait_names, line)
   others = all_columns(headings).filter(column => not traits.has(column))
   first = others.first() else fail BadList { line, message: "there's no column of product names" }
-  name_columns = others.filter(
-    column => column == first or name_headings.has(unicode.name_key(headings[column]))
-  )
+  name_columns =
+    others.filter(column => column == first or name_headings.has(key_of(headings[column])))
   Layout { headings, name_columns, traits }
 }
 
@@ -86,7 +86,7 @@ fn find_trait_columns(headings: [Text], trait_names: [Text], line: Int) -> Trait
       fail BadList { line, message: "use either a traits column or a column for {name}, not both" }
     }
 
-    return :one_list(column, trait_names.map(name => unicode.name_key(name)))
+    return :one_list(column, trait_names.map(name => key_of(name)))
   }
 
   :one_each(trait_names.map(name => {
@@ -98,18 +98,14 @@ fn find_trait_columns(headings: [Text], trait_names: [Text], line: Int) -> Trait
 fn all_columns(headings: [Text]) -> List<Int> { List.filled_by(headings.size, column => column) }
 
 fn find_column(headings: [Text], name: Str, line: Int) -> Int? {
-  key = unicode.name_key(name)
-  matches =
-    all_columns(headings).filter(column => unicode.name_key(single_spaced(headings[column])) == key)
+  key = key_of(name)
+  matches = all_columns(headings).filter(column => key_of(headings[column]) == key)
   if matches.size > 1 {
     fail BadList { line, message: "more than one column is named {name}" }
   }
 
   matches.first()
 }
-
-// A box's name is read with single spaces, so whatever is to match it has to be too.
-fn single_spaced(name: Str) -> Text { unicode.words(name).join(" ") }
 
 fn Layout.unused_columns(self) -> List<Text> {
   all_columns(@headings)
@@ -152,7 +148,7 @@ fn traits_by_key(cell: Str) -> Map<Text, Text> {
   var listed = Map<Text, Text>()
   for piece in cell.split_in(trait_separators) {
     name = single_spaced(piece)
-    if not name.is_empty() { listed[unicode.name_key(name)] = name }
+    if not name.is_empty() { listed[key_of(name)] = name }
   }
 
   listed
