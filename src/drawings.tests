@@ -108,3 +108,10 @@ test "a line that's no part of a box is refused" {
     problem: :stray_line,
   }
 }
+
+test "a dashed line across a box is refused, as a solid one is" {
+  expect read("+- A -+\n| a   |\n|- - -|\n| b   |\n+-----+") fails Mistake {
+    at: Point { row: 2, column: 5 },
+    problem: :stray_line,
+  }
+}

@@ -172,6 +172,12 @@ test "a name may be in brackets" {
   expect boxes_in("+-[ A ]-+\n|       |\n+-------+") == ["A 0,0 2,8"]
 }
 
+test "a dashed edge isn't part of a name" {
+  expect mistake_in("+- - A - -+\n|         |\n+---------+") == "unclear_dash 0,3"
+  expect boxes_in("+- - [A] - -+\n|           |\n+- - - - - -+") == ["A 0,0 2,12"]
+  expect boxes_in("+- A ---+\n|       |\n+-- - --+") == ["A 0,0 2,8"]
+}
+
 test "a plus in an instruction isn't a corner" {
   drawing = """
     +- A -----------+
