@@ -1,6 +1,8 @@
 // Reads generated drawings whose names and instructions have several words, pluses and hyphens.
+import unicode
 import ./drawings { Drawing }
 import ./grid { Grid }
+import ./mistakes { Mistake }
 import ./outlines
 import ./pages { Outline, Page, Style }
 import ./sketches { Drawn, DrawnRegion, Name, Sketch, name_set, write }
@@ -57,4 +59,37 @@ test "any name is read whole if it's in both edges, with another edge between th
   start = 22 - name.size - each(1..=3)
   for row in [0, 2] { write(edit page, (row, start), " {name} ") }
   expect outlines_in(page) == page.outlines
+}
+
+const dashed_patterns: List<Text> = ["- ", " -", "-- ", "-- - ", "-  ", "= ", "─ "]
+
+fn line_of(pattern: Str, width: Int) -> Text {
+  unicode.first_graphemes(pattern.repeat(width), width)
+}
+
+// A dash that stands apart could be the sign in "Grade A -", unless the name is in brackets.
+test "in a dashed edge, a name is read exactly, or refused for want of brackets" {
+  name = each(Name.all).text
+  in_brackets = each(false, true)
+  label = if in_brackets { "[{name}]" } else { " {name} " }
+  line = line_of(each(dashed_patterns), 24).char_list()
+  start = each(1..=6)
+  plain = line.map(character => "{character}")
+  named = plain[..start].join("") + label + plain[start + label.size..].join("")
+  (top, bottom) = each((named, plain.join("")), (plain.join(""), named), (named, "-".repeat(24)))
+
+  drawing = drawings.read("+{top}+\n|{" ".repeat(24)}|\n+{bottom}+") catch mistake {
+    expect not in_brackets and mistake.problem.name == "unclear_dash"
+    return
+  }
+
+  expect drawing.trait_names == [name]
+}
+
+test "no dashed line passes for an instruction" {
+  line = line_of(each(dashed_patterns), 9)
+  expect drawings.read("+- A -----+\n|{line}|\n+---------+") fails Mistake {
+    problem: :stray_line,
+    ..,
+  }
 }
