@@ -109,12 +109,26 @@ fn text_in(grid: Grid, span: Span) -> Text { grid.words(span.row, span.start, sp
 
 // What's left of a damaged box mustn't pass for an instruction.
 fn check_no_stray_line(grid: Grid, span: Span) {
-  var dashes = 0
+  var dashes = 0, loose_dashes = 0  // those in a row, and those of a dashed line
   for column in span.start..min(span.end, grid.row_width(span.row)) {
-    stroke = grid.stroke(Point { row: span.row, column })
+    at = Point { row: span.row, column }
+    stroke = grid.stroke(at)
     dashes = if stroke == :horizontal { dashes + 1 } else { 0 }
-    if dashes > max_dashes_in_text or stroke is not (none | some(:horizontal | :plus)) {
-      fail Mistake { at: Point { row: span.row, column }, problem: :stray_line }
+    if not grid.is_blank(at) {
+      loose_dashes = if is_loose_dash(grid, at) { loose_dashes + 1 } else { 0 }
+    }
+
+    if max(dashes, loose_dashes) > max_dashes_in_text
+        or stroke is not (none | some(:horizontal | :plus)) {
+      fail Mistake { at, problem: :stray_line }
     }
   }
+}
+
+// Whether it's a dash that touches no word, unlike the last one in "Keep cold -- -18 C".
+fn is_loose_dash(grid: Grid, at: Point) -> Bool {
+  grid.stroke(at) == :horizontal
+    and [at.left(), at.right()].all(
+      beside => grid.is_blank(beside) or grid.stroke(beside) is not none
+    )
 }

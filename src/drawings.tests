@@ -114,4 +114,6 @@ test "a dashed line across a box is refused, as a solid one is" {
     at: Point { row: 2, column: 5 },
     problem: :stray_line,
   }
+
+  expect regions_in("+- A ------+\n| B- -- -8 |\n+----------+") == ["A:B- -- -8", ":"]
 }

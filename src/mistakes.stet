@@ -12,6 +12,7 @@ pub table Problem    | message: Str {
   no_name            | "this box has no name; type one in its top edge, like this: +-- Fragile --+"
   two_names          | "this box has more than one name, or a line cuts its name in two"
   unclear_crossing   | "this could be a crossing or part of the name; move the name clear of it"
+  unclear_dash       | "this dash could be part of the edge or of the name; put the name in [ ]"
 }
 
 pub data Mistake { at: Point, problem: Problem }

@@ -219,8 +219,7 @@ fn Sweep.labels(self, grid: Grid, start: Point, end: Point) -> List<Text> {
       fail Mistake { at, problem: :unclear_crossing }
     }
 
-    words = grid.words(start.row, label_start, column)
-    label = without_brackets(words)
+    label = read_label(grid, start.row, label_start, column)
     if not label.is_empty() { labels.push(label) }
     label_start = column + 1
   }
@@ -228,8 +227,26 @@ fn Sweep.labels(self, grid: Grid, start: Point, end: Point) -> List<Text> {
   labels
 }
 
-fn without_brackets(label: Str) -> Str {
-  inner = label.strip_prefix("[")?.strip_suffix("]") else return label
+// Reads columns start..end of an edge, which may be dashed, and so have no text there.
+fn read_label(grid: Grid, row: Int, start: Int, end: Int) -> Text {
+  cells = List.filled_by(end - start, step => Point { row, column: start + step })
+  text = cells.filter(at => not grid.is_blank(at) and grid.stroke(at) != :horizontal)
+  (some(first), some(last)) = (text.first(), text.last()) else return ""
+  between_dashes = grid.words(row, first.column, last.column + 1)
+  if inside_brackets(between_dashes) is some(name) { return name }
+
+  // A dash that touches the text is its sign. One that stands apart could be too, as in "Grade
+  // A -".
+  for at in cells {
+    is_apart = at.column < first.column - 1 or at.column > last.column + 1
+    if is_apart and not grid.is_blank(at) { fail Mistake { at, problem: :unclear_dash } }
+  }
+
+  grid.words(row, start, end)
+}
+
+fn inside_brackets(label: Str) -> Str? {
+  inner = try label.strip_prefix("[")?.strip_suffix("]")
   inner.trim()
 }
 
