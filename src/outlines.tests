@@ -172,6 +172,10 @@ test "a name may be in brackets" {
   expect boxes_in("+-[ A ]-+\n|       |\n+-------+") == ["A 0,0 2,8"]
 }
 
+test "brackets that aren't around the whole name are part of it" {
+  expect boxes_in("+- [A] or [B] -+\n|              |\n+--------------+") == ["[A] or [B] 0,0 2,15"]
+}
+
 test "a dashed edge isn't part of a name" {
   expect mistake_in("+- - A - -+\n|         |\n+---------+") == "unclear_dash 0,3"
   expect boxes_in("+- - [A] - -+\n|           |\n+- - - - - -+") == ["A 0,0 2,12"]
