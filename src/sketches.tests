@@ -13,6 +13,8 @@ pub table Name | text: Str {
   joined       | "Wet + cold"
   dashed       | "Wet - cold"
   either_sign  | "Rh+-"
+  one_tag      | "Size [L]"
+  two_tags     | "[EU] [UK]"
 }
 
 // A semicolon stands for the blank line between two paragraphs.
