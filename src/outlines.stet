@@ -245,9 +245,11 @@ fn read_label(grid: Grid, row: Int, start: Int, end: Int) -> Text {
   grid.words(row, start, end)
 }
 
+// The first and last brackets have to be a pair, as they aren't in "[EU] or [UK]".
 fn inside_brackets(label: Str) -> Str? {
   inner = try label.strip_prefix("[")?.strip_suffix("]")
-  inner.trim()
+  (before_close, some(_)) = inner.cut(']') else return inner.trim()
+  if before_close.has('[') { inner.trim() } else { none }
 }
 
 // Tells an edge's own strokes from the - in "Non-returnable" and the + in "Age 18+".
