@@ -29,6 +29,11 @@ test "box-drawing characters work too" {
   expect boxes_in(drawing) == ["A 0,0 2,8", "B 1,4 3,14"]
 }
 
+test "so do those that mix weights, or are dashed" {
+  expect boxes_in("┏╍ A ╍╍┓\n┃      ┃\n┗━━━━━━┛") == ["A 0,0 2,7"]
+  expect boxes_in("╒═ A ══╕\n│      │\n╘══════╛") == ["A 0,0 2,7"]
+}
+
 test "corners and crossings may be next to each other" {
   drawing = """
      +-A-+ +-C-+
