@@ -37,6 +37,26 @@ test "each column is what it looks like" (pieces: List<Piece>) {
   }
 }
 
+// These were sorted by the directions in their Unicode names.
+test "every box-drawing character is the stroke that it looks like" {
+  kinds: List<(Text, Stroke?)> = [
+    ("─━┄┅┈┉╌╍═╴╶╸╺╼╾", :horizontal),
+    ("│┃┆┇┊┋╎╏║╵╷╹╻╽╿", :vertical),
+    ("┌┍┎┏╒╓╔╭", :top_left),
+    ("┐┑┒┓╕╖╗╮", :top_right),
+    ("└┕┖┗╘╙╚╰", :bottom_left),
+    ("┘┙┚┛╛╜╝╯", :bottom_right),
+    ("├┝┞┟┠┡┢┣┤┥┦┧┨┩┪┫┬┭┮┯┰┱┲┳┴┵┶┷┸┹┺┻╞╟╠╡╢╣╤╥╦╧╨╩", :tee),
+    ("┼┽┾┿╀╁╂╃╄╅╆╇╈╉╊╋╪╫╬", :crossing),
+    ("\u{2571}\u{2572}╳", none),
+  ]
+  expect kinds.flat_map(kind => kind.0.char_list()).sorted().map(character => Int(character))
+    == List.filled_by(128, step => 0x2500 + step)
+
+  (characters, stroke) = each(kinds)
+  for character in characters.chars { expect stroke_of(character) == stroke }
+}
+
 test "words are read back whole, with single spaces" {
   expect Grid("|  易碎 \u{a0} cafe\u{301} |").words(0, 1, 15) == "易碎 cafe\u{301}"
 }
