@@ -28,16 +28,18 @@ pub type Stroke =
   | tee
 
 table stroke_of(character: Char) -> Stroke? {
-  '-' or '=' or '─' or '━' or '═' or '╌' or '┄' or '┈' => :horizontal
-  '|' or '│' or '┃' or '║' or '╎' or '┆' or '┊' => :vertical
-  '+'                      => :plus
-  '┌' or '┏' or '╔' or '╭' => :top_left
-  '┐' or '┓' or '╗' or '╮' => :top_right
-  '└' or '┗' or '╚' or '╰' => :bottom_left
-  '┘' or '┛' or '╝' or '╯' => :bottom_right
-  '┼' or '╋' or '╬' or '╪' or '╫' or '┿' or '╂' => :crossing
-  '├'..='┻' or '╞'..='╩'   => :tee
-  _                        => none
+  '+'                                    => :plus
+  '-' or '=' or '─' or '━' or '═' or '┄' or '┅' or '┈' or '┉' or '╌' or '╍' => :horizontal
+  '╴' or '╶' or '╸' or '╺' or '╼' or '╾' => :horizontal
+  '|' or '│' or '┃' or '║' or '┆' or '┇' or '┊' or '┋' or '╎' or '╏' => :vertical
+  '╵' or '╷' or '╹' or '╻' or '╽' or '╿' => :vertical
+  '┌'..='┏' or '╒'..='╔' or '╭'          => :top_left
+  '┐'..='┓' or '╕'..='╗' or '╮'          => :top_right
+  '└'..='┗' or '╘'..='╚' or '╰'          => :bottom_left
+  '┘'..='┛' or '╛'..='╝' or '╯'          => :bottom_right
+  '┼'..='╋' or '╪'..='╬'                 => :crossing
+  '├'..='┻' or '╞'..='╩'                 => :tee
+  _                                      => none
 }
 
 // Each cell is one column wide. A wide character is followed by an empty cell, which isn't blank,
