@@ -109,3 +109,24 @@ test "a slip in an outline is refused, or leaves the boxes where they were" (
   _ = drawings.read(page.text()) catch _ { return }
   expect corners_in(page.text()) == corners_in(intact)
 }
+
+test "a comment on any line of a box is refused at that line" (
+  shapes: [Shape; 6],
+  style: Style,
+  place: u8,
+) {
+  page = page_of(shapes, style)
+  outline = page.outlines[place % page.outlines.size]
+  row = each(outline.top..=outline.bottom)
+  var text = ""
+  for index, line in page.text().lines() {
+    text.add("{if index == row { "#" } else { " " }} {line}\n")
+  }
+
+  _ = drawings.read(text) catch mistake {
+    expect mistake.problem.name == "hidden_by_comment" and mistake.at.row == row
+    return
+  }
+
+  panic("it was accepted")
+}
