@@ -19,7 +19,30 @@ pub data Region { membership: Membership, instruction: Text?, at: Point }
 pub data Drawing { trait_names: List<Text>, regions: List<Region> }
 
 pub fn read(text: Str) -> Drawing {
+  read_grid(Grid(text)) catch mistake {
+    at = find_hidden_outline(text) else fail mistake
+    fail Mistake { at, problem: :hidden_by_comment }
+  }
+}
+
+// Finds a box that's whole as it's typed, but has some of its lines in comments.
+fn find_hidden_outline(text: Str) -> Point? {
+  boxes = outlines.find_boxes(Grid(text, shows_comments: true)) catch _ { return none }
   grid = Grid(text)
+  for box in boxes {
+    side = List.filled_by(box.bottom - box.top + 1, step => Point {
+      row: box.top + step,
+      column: box.left,
+    })
+
+    hidden = side.filter(at => grid.row_width(at.row) == 0)
+    if 0 < hidden.size < side.size { return hidden[0] }
+  }
+
+  none
+}
+
+fn read_grid(grid: Grid) -> Drawing {
   boxes = outlines.find_boxes(grid)
   spans = between_outlines(grid, boxes)
   for span in spans { check_no_stray_line(grid, span) }

@@ -87,6 +87,20 @@ test "outside the boxes, # starts a comment" {
   expect regions_in(text) == ["A:#2 box", ":"]
 }
 
+test "a comment that hides part of a box is named as the mistake" {
+  expect read("    +-A-+\n# x |   |\n    +---+") fails Mistake {
+    at: Point { row: 1, column: 4 },
+    problem: :hidden_by_comment,
+  }
+}
+
+test "a box that's all in comments isn't blamed for another mistake" {
+  expect read("# +-A-+\n# |   |\n# +---+\n+-B-+\n| | |\n+---+") fails Mistake {
+    problem: :stray_line,
+    ..,
+  }
+}
+
 test "a line that's no part of a box is refused" {
   expect read("+- A ---+\n| a | b |\n+-------+") fails Mistake {
     at: Point { row: 1, column: 4 },

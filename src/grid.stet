@@ -46,11 +46,11 @@ table stroke_of(character: Char) -> Stroke? {
 // and a wide space by a space.
 pub type Grid { rows: List<List<Str>> }
 
-// A line that starts with # is a comment, and becomes a blank row.
-pub fn Grid.new(text: Str) -> Grid {
+// A line that starts with # is a comment, and becomes a blank row unless `shows_comments`.
+pub fn Grid.new(text: Str, shows_comments: Bool = false) -> Grid {
   var rows = List<List<Str>>()
   for line in text.trim_prefix("\u{feff}").lines() {
-    rows.push(if is_comment(line) { [] } else { cells_of(line) })
+    rows.push(if is_comment(line) and not shows_comments { [] } else { cells_of(line) })
   }
 
   Grid { rows }

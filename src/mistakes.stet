@@ -13,6 +13,7 @@ pub table Problem    | message: Str {
   two_names          | "this box has more than one name, or a line cuts its name in two"
   unclear_crossing   | "this could be a crossing or part of the name; move the name clear of it"
   unclear_dash       | "this dash could be part of the edge or of the name; put the name in [ ]"
+  hidden_by_comment  | "a line that starts with # is all comment, so this part of a box is hidden"
 }
 
 pub data Mistake { at: Point, problem: Problem }

@@ -214,10 +214,6 @@ test "a damaged box is refused even if crossings hide both of its sides" {
   expect mistake_in(start + each(" + +", " ++")) == "unfinished_edge 1,1"
 }
 
-test "a comment that hides part of a box is named as the mistake" {
-  expect mistake_in("    +-A-+\n# x |   |\n    +---+") == "hidden_by_comment 1,4"
-}
-
 test "boxes can't share an edge or a corner" {
   expect mistake_in("+- A -+- B -+\n|     |     |\n+-----+-----+") == "shared_edge 0,6"
   expect mistake_in("┌─ A ─┬─ B ─┐\n│     │     │\n└─────┴─────┘") == "shared_edge 0,6"
