@@ -72,3 +72,12 @@ test "a name that was pasted with an invisible character still matches its box" 
   expect read_list("sku,traits\nA,Fragile\u{200b}").products[0].membership == [true, false]
   expect read_list("sku,Fragile\u{200b},Imported\nA,y,n").products[0].membership == [true, false]
 }
+
+test "a box whose name has a comma can be listed" {
+  list = read("sku,traits\nA,\"Books, media; Fragile\"", ["Books, media", "Fragile"])
+  expect list.products[0].membership == [true, true] and list.products[0].undrawn_traits == []
+}
+
+test "a box named Traits can have a column" {
+  expect read("sku,traits\nA,yes", ["Traits"]).products[0].membership == [true]
+}
