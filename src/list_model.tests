@@ -1,4 +1,4 @@
-// Writes generated product lists with yes-or-no columns, and expects to read back what was written.
+// Writes generated product lists, and expects to read back what was written.
 import unicode
 import ./products { BadList, Product, ProductList }
 
@@ -15,6 +15,7 @@ table Column | heading: Str | role: Role {
   eea        | "EEA"        | :holds_trait
   non_eea    | "Non-EEA"    | :holds_trait
   adults     | "Âge 18+"    | :holds_trait
+  traits     | "Traits"     | :holds_trait
 }
 
 table Spelling | yes: Str | no: Str {
@@ -43,19 +44,24 @@ type Gap = nothing | empty_line | spaces | empty_cells
 type HeadingStyle = as_drawn | capitals | spaced_out | wrapped
 
 // `answers` has one for each Column, so a column that isn't a trait looks just like one that is.
-type Row { name: Name, answers: [(Bool, Spelling); 9], gap_before: Gap }
+type Row { name: Name, answers: [(Bool, Spelling); 10], gap_before: Gap }
 
 type Sheet {
-  column_ranks: [u8; 9],
-  box_ranks: [u8; 9],
-  has_box: [Bool; 9],
+  column_ranks: [u8; 10],
+  box_ranks: [u8; 10],
+  has_box: [Bool; 10],
   separator: Separator,
   heading_style: HeadingStyle,
   has_crlf: Bool,
   rows: List<Row>,
 }
 
-fn Sheet.columns(self) -> List<Column> { Column.all.sorted_by(each => @column_ranks[Int(each)]) }
+// Without a box of that name, a column named Traits would be taken to list them.
+fn Sheet.columns(self) -> List<Column> {
+  Column.all
+    .filter(each => each is not :traits or @has_box[Int(each)])
+    .sorted_by(each => @column_ranks[Int(each)])
+}
 
 // The drawing has some of the traits, in an order of its own.
 fn Sheet.drawn(self) -> List<Column> {
@@ -153,4 +159,15 @@ test "an answer that's neither yes nor no is refused, with its line and its colu
     line: start.count("\n") + 1,
     message: "expected yes or no under {sheet.heading(spoiled)}, but found \"{answer.text}\"",
   }
+}
+
+// Some names have the separators of a traits column in them, and some begin as others do.
+const box_names: List<Text> = ["Books", "Books, rare", "Books, rare; signed", "Cold", "Wet; or dry"]
+
+test "a traits column gives a product just the traits that it lists" (picks: List<u8>) {
+  listed = picks.map(pick => box_names[pick % box_names.size])
+  cell = listed.join(each(",", ", ", "; ", " | "))
+  product = products.read("sku,traits\nA,\"{cell}\"", box_names).products[0]
+  expect product.membership == box_names.map(name => listed.has(name))
+  expect product.undrawn_traits.is_empty()
 }
