@@ -58,8 +58,20 @@ fn next_row(edit reader: csv.Reader) -> List<Text>? {
 // Which columns hold what.
 type Layout { headings: List<Text>, name_columns: List<Int>, traits: TraitColumns }
 
-// Both lists are in the order of the drawing's traits.
-type TraitColumns = one_each(List<Int>) | one_list(column: Int, trait_keys: List<Text>)
+// The columns and the keys are in the order of the drawing's traits.
+type TraitColumns = one_each(List<Int>) | one_list(column: Int, DrawnTraits)
+
+// `max_separators` is the most that one name has in it, as "Books, rare" has one.
+type DrawnTraits { keys: List<Text>, max_separators: Int }
+
+const trait_separators = ascii_set(";,|")
+
+fn DrawnTraits.new(names: [Text]) -> DrawnTraits {
+  DrawnTraits {
+    keys: names.map(key_of),
+    max_separators: names.map(name => name.split_in(trait_separators).size - 1).max() else 0,
+  }
+}
 
 fn TraitColumns.has(self, column: Int) -> Bool {
   match self {
@@ -80,13 +92,14 @@ fn layout_of(headings: [Text], trait_names: [Text], line: Int) -> Layout {
 }
 
 fn find_trait_columns(headings: [Text], trait_names: [Text], line: Int) -> TraitColumns {
-  if find_column(headings, "traits", line) is some(column) {
+  drawn = DrawnTraits(trait_names)
+  if not drawn.keys.has("traits") and find_column(headings, "traits", line) is some(column) {
     if trait_names.first_where(name => find_column(headings, name, line) is not none)
         is some(name) {
       fail BadList { line, message: "use either a traits column or a column for {name}, not both" }
     }
 
-    return :one_list(column, trait_names.map(name => key_of(name)))
+    return :one_list(column, drawn)
   }
 
   :one_each(trait_names.map(name => {
@@ -130,28 +143,57 @@ fn Layout.product(self, cells: [Text], line: Int) -> Product {
       membership = columns.map(column => has_trait(@headings[column], cells[column], line))
       Product { line, name, membership }
     }
-    :one_list(column, trait_keys) => {
-      listed = traits_by_key(cells[column])
+    :one_list(column, drawn) => {
+      listed = drawn.listed_in(cells[column], line)
       Product {
         line,
         name,
-        membership: trait_keys.map(key => listed.has(key)),
-        undrawn_traits: listed.filter((key, _) => not trait_keys.has(key)).values(),
+        membership: drawn.keys.map(key => listed.has(key)),
+        undrawn_traits: listed.filter((key, _) => not drawn.keys.has(key)).values(),
       }
     }
   }
 }
 
-const trait_separators = ascii_set(";,|")
+// Returns the traits in a cell, by their keys.
+fn DrawnTraits.listed_in(self, cell: Str, line: Int) -> Map<Text, Text> {
+  var listed = Map<Text, Text>(), start = 0
+  while start < cell.size {
+    end = @end_of_name(cell, start)
+    name = single_spaced(cell[start..end])
+    if @could_be_several(name) {
+      fail BadList {
+        line,
+        message: "\"{name}\" could be one trait or several; use a column for each box",
+      }
+    }
 
-fn traits_by_key(cell: Str) -> Map<Text, Text> {
-  var listed = Map<Text, Text>()
-  for piece in cell.split_in(trait_separators) {
-    name = single_spaced(piece)
     if not name.is_empty() { listed[key_of(name)] = name }
+    start = end + 1
   }
 
   listed
+}
+
+// A name ends at the next separator, unless a box's name runs on through it.
+fn DrawnTraits.end_of_name(self, cell: Str, start: Int) -> Int {
+  var end = next_separator(cell, start), further = end
+  for _ in 0..@max_separators {
+    if further == cell.size { break }
+    further = next_separator(cell, further + 1)
+    if @keys.has(key_of(cell[start..further])) { end = further }
+  }
+
+  end
+}
+
+fn next_separator(cell: Str, start: Int) -> Int {
+  cell[start..].find_in(trait_separators).map(at => start + at) else cell.size
+}
+
+fn DrawnTraits.could_be_several(self, name: Str) -> Bool {
+  name.find_in(trait_separators) is not none
+    and name.split_in(trait_separators).all(piece => @keys.has(key_of(piece)))
 }
 
 fn has_trait(heading: Str, cell: Str, line: Int) -> Bool {

@@ -78,6 +78,12 @@ test "a box whose name has a comma can be listed" {
   expect list.products[0].membership == [true, true] and list.products[0].undrawn_traits == []
 }
 
+test "a cell that could be one box or two is refused" {
+  names: List<Text> = ["Wet", "Cold", "Wet, cold"]
+  expect read("sku;traits\nA;Wet, Cold", names) fails BadList { line: 2, .. }
+  expect read("sku,traits\nA,Wet; Cold", names).products[0].membership == [true, true, false]
+}
+
 test "a box named Traits can have a column" {
   expect read("sku,traits\nA,yes", ["Traits"]).products[0].membership == [true]
 }
