@@ -87,3 +87,7 @@ test "a cell that could be one box or two is refused" {
 test "a box named Traits can have a column" {
   expect read("sku,traits\nA,yes", ["Traits"]).products[0].membership == [true]
 }
+
+test "a yes-or-no column with no box is reported, even if it comes first" {
+  expect read_list("Hazardous,sku,Fragile,Imported\nyes,A,n,n").unused_columns == ["Hazardous"]
+}
