@@ -120,7 +120,10 @@ fn Sheet.write(self) -> (Text, ProductList) {
     text.add(@line_of(@columns().map(each => row.cell(each))))
   }
 
-  unused_columns = others.filter(each => not shown.has(each)).map(each => @heading(each))
+  // Wherever a column of answers stands, it could be a trait that the drawing lacks.
+  unused_columns = others
+    .filter(each => not shown.has(each) or (each.role is not :names_product and @rows.size > 0))
+    .map(each => @heading(each))
   (text, ProductList { products: written, unused_columns })
 }
 
