@@ -20,9 +20,22 @@ pub fn read(text: Str, trait_names: [Text]) -> ProductList {
   var reader = csv.reader(text, separator_of(text, trait_names))
   layout = read_header(edit reader, trait_names)
 
-  var products = List<Product>()
-  while next_row(edit reader) is some(cells) { products.push(layout.product(cells, reader.line)) }
-  ProductList { products, unused_columns: layout.unused_columns() }
+  // The first column is taken for the name whatever its heading, but may be a trait with no box.
+  first = layout.name_columns[0]
+  var products = List<Product>(), could_be_trait = not is_name_heading(layout.headings[first])
+  while next_row(edit reader) is some(cells) {
+    products.push(layout.product(cells, reader.line))
+    could_be_trait = could_be_trait
+      and (cells[first].is_empty() or yes_or_no(cells[first].lower_ascii()) is not none)
+  }
+
+  names = if could_be_trait and not products.is_empty() {
+    layout.name_columns[1..]
+  } else {
+    layout.name_columns[..]
+  }
+
+  ProductList { products, unused_columns: layout.headings_besides(names) }
 }
 
 const separators: [csv.Separator; 4] = [',', ';', '\t', '|']
@@ -82,12 +95,13 @@ fn TraitColumns.has(self, column: Int) -> Bool {
 
 const name_headings: List<Text> = ["id", "sku", "product", "item", "name", "title"]
 
+fn is_name_heading(heading: Str) -> Bool { name_headings.has(key_of(heading)) }
+
 fn layout_of(headings: [Text], trait_names: [Text], line: Int) -> Layout {
   traits = find_trait_columns(headings, trait_names, line)
   others = all_columns(headings).filter(column => not traits.has(column))
   first = others.first() else fail BadList { line, message: "there's no column of product names" }
-  name_columns =
-    others.filter(column => column == first or name_headings.has(key_of(headings[column])))
+  name_columns = others.filter(column => column == first or is_name_heading(headings[column]))
   Layout { headings, name_columns, traits }
 }
 
@@ -120,9 +134,10 @@ fn find_column(headings: [Text], name: Str, line: Int) -> Int? {
   matches.first()
 }
 
-fn Layout.unused_columns(self) -> List<Text> {
+// Returns the headings of the columns that aren't a box's, and aren't one of `name_columns`.
+fn Layout.headings_besides(self, name_columns: [Int]) -> List<Text> {
   all_columns(@headings)
-    .filter(column => not @name_columns.has(column) and not @traits.has(column))
+    .filter(column => not name_columns.has(column) and not @traits.has(column))
     .map(column => if @headings[column].is_empty() {
       "column {column + 1}"
     } else {
