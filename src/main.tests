@@ -145,6 +145,14 @@ test "a product that isn't assigned comes with the reason" with scenarios {
   })
 }
 
+test "products with the same traits share a heading, however they list them" with scenarios {
+  with_examples(() => {
+    write_file("list.csv", "name,traits\nBrie,Cold; Wet\nCod,wet; COLD\n")
+    expect run_command("handling.txt list.csv").stdout
+      .contains("Wet\n    Brie (line 2)\n    Cod (line 3)\n")
+  })
+}
+
 test "a product's name can't add a line to the report, or control the terminal" with scenarios {
   with_examples(() => {
     write_file("list.csv", "name,traits\n\"Mug\n\u{1b}[2J\",Fragile\n")
