@@ -4,6 +4,7 @@ import ./audit { Audit, Outcome, has_no_place }
 import ./drawings { Drawing, Region }
 import ./policy { has_contradiction }
 import ./products { Product, ProductList }
+import ./spelling { key_of }
 import ./traits { Membership }
 import ./wording { condition, listed }
 
@@ -211,8 +212,10 @@ fn group_by_traits(outcomes: [Outcome]) -> List<List<Outcome>> {
   groups
 }
 
+// Neither the order of the traits counts, nor how they're typed.
 spec fn has_same_traits(one: Product, other: Product) -> Bool {
-  one.membership == other.membership and one.undrawn_traits == other.undrawn_traits
+  one.membership == other.membership
+    and one.undrawn_traits.map(key_of).sorted() == other.undrawn_traits.map(key_of).sorted()
 }
 
 fn label(product: Product) -> Text { "{product.name} (line {product.line})" }
