@@ -191,12 +191,12 @@ fn group_by_traits(outcomes: [Outcome]) -> List<List<Outcome>> {
       and group == outcomes.filter(each => has_same_traits(each.product, group[0].product))
   }
 
-  by_traits = outcomes.group_by(each => (each.product.membership, each.product.undrawn_traits))
+  by_traits = outcomes.group_by(each => (each.product.membership, undrawn_keys(each.product)))
   spec joined = by_traits.values().flat_map(group => group)
   prove every one: Outcome { joined.count_of(one) == outcomes.count_of(one) } by {
     sum_by_groups(
       outcomes,
-      each => (each.product.membership, each.product.undrawn_traits),
+      each => (each.product.membership, undrawn_keys(each.product)),
       by_traits,
       each => Int(identical(each, one)),
     )
@@ -212,10 +212,15 @@ fn group_by_traits(outcomes: [Outcome]) -> List<List<Outcome>> {
   groups
 }
 
-// Neither the order of the traits counts, nor how they're typed.
+fn undrawn_keys(product: Product) -> List<Text> {
+  // Neither the order of the traits counts, nor how they're typed.
+  claim result.is_sorted() and is_permutation(result, product.undrawn_traits.map(key_of))
+
+  product.undrawn_traits.map(key_of).sorted()
+}
+
 spec fn has_same_traits(one: Product, other: Product) -> Bool {
-  one.membership == other.membership
-    and one.undrawn_traits.map(key_of).sorted() == other.undrawn_traits.map(key_of).sorted()
+  one.membership == other.membership and undrawn_keys(one) == undrawn_keys(other)
 }
 
 fn label(product: Product) -> Text { "{product.name} (line {product.line})" }
