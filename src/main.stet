@@ -45,11 +45,25 @@ fn read_products(file: cli.File, drawing: Drawing) -> ProductList {
 }
 
 fn make_report(options: Options) -> Report {
+  // If a list is given, the report is about it.
+  claim if succeeds {
+    any read_drawing returned drawn {
+      if options.products is not none {
+        any read_products returned list { result == Report(drawn, list) }
+      } else {
+        result == Report(drawn, none)
+      }
+    }
+  }
+
   drawing = read_drawing(options.drawing)
   Report(drawing, options.products.map(file => read_products(file, drawing)))
 }
 
 fn main() -> u8 {
+  // Apart from --help, it never says that all is well without making a report.
+  claim result != 0 or make_report returned _ or cli.report called
+
   // Unless output was lost, the report is printed, and the exit code says if it needs attention.
   claim every make_report(_) returned made {
     result == 3 or result == if made.needs_attention() { 1 } else { 0 }
