@@ -118,7 +118,7 @@ fn has_side(grid: Grid, corner: Point, other_corner: Point, needs_edge: Bool = f
   }
 }
 
-// Whether a line leads right to this plus, and not a word, as one does to both of those in "C++".
+// Whether a line leads to this plus from the left. A word leads to both of those in "C++".
 fn has_edge_to(grid: Grid, plus: Point, left: Int) -> Bool {
   var at = plus
   while at.column > left and grid.stroke(at) == :plus { at = at.left() }
@@ -235,8 +235,7 @@ fn read_label(grid: Grid, row: Int, start: Int, end: Int) -> Text {
   between_dashes = grid.words(row, first.column, last.column + 1)
   if inside_brackets(between_dashes) is some(name) { return name }
 
-  // A dash that touches the text is its sign. One that stands apart could be too, as in "Grade
-  // A -".
+  // A dash that touches the text is its sign. One that stands apart, as in "Grade A -", may be.
   for at in cells {
     is_apart = at.column < first.column - 1 or at.column > last.column + 1
     if is_apart and not grid.is_blank(at) { fail Mistake { at, problem: :unclear_dash } }
