@@ -4,6 +4,10 @@
 - **Is text outside every box an instruction or a caption?** It's taken as the instruction for
   products with none of the traits, since being outside matters as much as being inside. So a title
   has to be marked as a comment, with `#`.
+- **Where does a comment start and end?** A line that starts with `#` is dropped whole, so a box with
+  a comment to the left of all its lines, or one drawn with `#`, is silently left out. So is a line
+  such as `#2 only` in the instruction outside the boxes. But in `Ship  # since May`, the `#` is text.
+  A stricter mark, such as `//` at the very start of a line, would be harder to type by accident.
 - **Does a blank region give a product a place?** It's taken not to, so the product is uncovered. Nor
   does a blank region contradict another with the same memberships that has an instruction.
 - **What if a product has a trait that no box is named for?** If a `traits` column lists it, the
@@ -12,6 +16,11 @@
 - **Are two paragraphs in one region a contradiction?** They're taken as one instruction, joined by
   a semicolon. A paragraph that's repeated counts once. Two regions only agree if they have the same
   paragraphs in the same order.
+- **Can two notes stand side by side in one region?** Lines are read straight across, so `Do not /
+  stack` beside `Keep / upright` becomes "Do not Keep stack upright". A wide gap could start a new
+  paragraph or be refused, but text that's spaced out would then be split or refused too.
+- **Should a box drawn with `*`, `~` or `.` be refused?** Only `+`, `-`, `=`, `|` and box-drawing
+  characters are lines, so such a box is read as part of the instruction around it.
 - **What if a product is listed twice?** Each row is taken as a product of its own, since names
   needn't be unique.
 - **If a side crosses `-- Grade A+ --` at the `+`, is the box Grade A or Grade A+?** It could be
@@ -30,23 +39,31 @@
 
 ## Other rules
 - Columns are counted as an editor shows them: tab stops are 8 apart, a wide character takes two,
-  and invisible characters are dropped.
+  and invisible characters take none.
+- Invisible characters don't count when names, instructions, headings or traits are compared, and
+  a region that has nothing else is blank.
 - An edge may be drawn with `=`, and may have blanks in it. A side may not have a gap.
 - A name may be in square brackets, may hide a crossing, and may be repeated on the same box. Names
   are compared without regard to case or spacing.
-- A name may hold `+` and single dashes, so a dashed edge (`- - -`) is read as part of it. Two dashes
-  in a row, or one beside a corner or a crossing, belong to the edge.
-- An instruction can't hold a `|`, a box-drawing corner or more than two dashes in a row. These are
-  refused as stray lines. `+-` (unless a digit follows) and `+word+` are read as the start of a box.
+- A name may hold `+` and single dashes. Two dashes in a row, or one beside a corner or a crossing,
+  belong to the edge. One that stands apart at either end, as in `Grade A -`, is refused unless the
+  name is in brackets.
+- An instruction can't hold a `|`, a box-drawing corner or more than two dashes in a row, even as
+  `- - -`. These are refused as stray lines, as they are in a comment to the right of a box. `+-`
+  (unless a digit follows) and `+word+` are read as the start of a box.
 - A `+` in a name or an instruction that has two strokes straight under it may be taken for a corner,
   and a corner with no dash beside it and no `|` under it may be missed. The drawing is then refused.
-- Inside a box, `#` is ordinary text.
+- Inside a box, `#` is ordinary text. A comment that hides some of a box's lines is refused.
 - Regions that only touch diagonally are separate, and so is a gap that boxes surround.
 - A combination that's drawn but has no instruction is listed under "Blank regions". That alone
   doesn't change the exit code.
-- A list's cells may be separated by commas, semicolons, tabs or bars. Empty rows are skipped.
+- A list's cells may be separated by commas, semicolons, tabs or bars. Empty rows are skipped. A
+  cell that holds a `"`, as in `12" plate`, has to be quoted, and lines end in LF or CR LF.
 - Yes and no may also be y/n, true/false or 1/0. A blank is refused, since it may mean "not checked".
 - In a `traits` column, traits are separated by `;`, `,` or `|`, and a blank means none. A list can't
-  have both that column and a column for a box.
+  have both that column and a column for a box. If a box is named Traits, the column is that box's.
+- A box's name may hold those separators, and the longest name that fits is taken. If its pieces are
+  all boxes too, as with Wet, Cold and `Wet, cold`, the cell is refused.
 - A product is shown by the first column that isn't a trait, along with any named id, sku, product,
-  item, name or title. A row in which these are all blank is refused.
+  item, name or title. A row in which these are all blank is refused. If that first column has some
+  other heading, and only yes, no or blanks, it's also listed as ignored, since it may be a trait.

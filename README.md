@@ -54,11 +54,13 @@ refused, and 3 if the report couldn't be written.
 ## The drawing
 - Draw rectangles with `+`, `-` and `|`, or with box-drawing characters, in a UTF-8 file. A crossing
   can be a `+`, or either line can pass over the other.
-- Type each box's name in its top or bottom edge. Boxes with the same name stand for one trait.
+- Type each box's name in its top or bottom edge. Boxes with the same name stand for one trait. In
+  a dashed edge, put it in brackets: `+- - [Fragile] - -+`.
 - Boxes may overlap, nest or stand apart. They can't share an edge or a corner, since such a drawing
   can be read in more than one way.
 - All the text in a region is its instruction. **Text outside every box is the instruction for
-  products with none of the traits,** so start a title or a comment with `#`.
+  products with none of the traits,** so put a title or a comment on a line of its own that starts
+  with `#`.
 - Two regions contradict each other if they have the same traits and different instructions. Case,
   spacing and line breaks within a paragraph don't count as differences.
 
@@ -70,7 +72,8 @@ It's a UTF-8 CSV file with a header, and one product on each row. Give it either
 
 ## How far to trust it
 The proofs start from the boxes, instructions and products that have been read, and are about runs
-that finish. Indexes and arithmetic are checked at run time.
+that finish. Indexes and arithmetic are checked at run time. They take on trust the function that
+says whether two names or instructions are the same, which is only tested.
 
 **Proved of the drawing:**
 - A trait holds all of the boxes with its name, and no others. Every box is in just one trait.
@@ -89,6 +92,8 @@ that finish. Indexes and arithmetic are checked at run time.
   else is called a contradiction, and no rule is given for a combination that is one.
 - Every product has one line, in the section for its list, grouped with those that have its traits.
 - The totals count those lines, and add up to the number of products.
+- If a list is given, the report is about it. Apart from `--help`, there's no exit code 0 without a
+  report.
 - Once both files are read, the exit code is 1 if there's a contradiction or an uncovered product,
   and 0 if there's neither, unless it's 3. That it's 3 just when output is lost is only tested.
 
@@ -99,7 +104,8 @@ that finish. Indexes and arithmetic are checked at run time.
 - Reading the list, with a `traits` column or with yes-or-no columns in any order.
 - Refusing a bad file with the place of the mistake. A crowded drawing that's good can be refused
   too (see NOTES.md).
-- The report's wording and layout, and that it has every rule and blank region. All that's printed is
-  compared with a model's.
+- The report's wording and layout, and that it has every rule and blank region. The wording includes
+  each condition, and the instruction in the heading above a product. All that's printed is compared
+  with a model's.
 
 The largest test has 120 boxes and 200,000 products.
