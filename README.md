@@ -92,8 +92,8 @@ says whether two names or instructions are the same, which is only tested.
   else is called a contradiction, and no rule is given for a combination that is one.
 - Every product has one line, in the section for its list, grouped with those that have its traits.
 - The totals count those lines, and add up to the number of products.
-- If a list is given, the report is about it. Apart from `--help`, there's no exit code 0 without a
-  report.
+- If a list is given, the report is about it. The exit code is never 0 without a report, unless the
+  command line itself gets the answer, as `--help` does.
 - Once both files are read, the exit code is 1 if there's a contradiction or an uncovered product,
   and 0 if there's neither, unless it's 3. That it's 3 just when output is lost is only tested.
 

@@ -61,7 +61,7 @@ fn make_report(options: Options) -> Report {
 }
 
 fn main() -> u8 {
-  // Apart from --help, it never says that all is well without making a report.
+  // It never says that all is well without a report, unless cli answers, as it does for --help.
   claim result != 0 or make_report returned _ or cli.report called
 
   // Unless output was lost, the report is printed, and the exit code says if it needs attention.
