@@ -180,6 +180,23 @@ test "a drawing that can't be read is refused" with scenarios {
   })
 }
 
+// A box, and the lines under it.
+fn write_drawing(under_box: Str) {
+  write_file("d.txt", "+-- Fragile --+\n| Wrap        |\n+-------------+\n{under_box}")
+}
+
+test "text that starts with # is refused, and not dropped as a comment" with scenarios {
+  message = "put a blank after # to start a comment, or a word before it; draw boxes with + - |"
+  with_examples(() => {
+    write_drawing("Ship in carton\n#2 only\n")
+    expect run_command("d.txt") == refused("d.txt: line 5, column 1: {message}")
+
+    write_drawing("Ship\n\n### Hazmat ####\n# Ground only #\n###############\n")
+    write_file("p.csv", "sku,Fragile,Hazmat\nA,no,yes\n")
+    expect run_command("d.txt p.csv") == refused("d.txt: line 6, column 1: {message}")
+  })
+}
+
 test "a file that isn't UTF-8 is refused with the line that shows it" with scenarios {
   with_examples(() => {
     write_file("latin1", concat(["name,traits\nMug,\nCaf", [0xe9], " table,\n"]))
