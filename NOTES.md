@@ -4,10 +4,6 @@
 - **Is text outside every box an instruction or a caption?** It's taken as the instruction for
   products with none of the traits, since being outside matters as much as being inside. So a title
   has to be marked as a comment, with `#`.
-- **Where does a comment start and end?** A line that starts with `#` is dropped whole, so a box with
-  a comment to the left of all its lines, or one drawn with `#`, is silently left out. So is a line
-  such as `#2 only` in the instruction outside the boxes. But in `Ship  # since May`, the `#` is text.
-  A stricter mark, such as `//` at the very start of a line, would be harder to type by accident.
 - **Does a blank region give a product a place?** It's taken not to, so the product is uncovered. Nor
   does a blank region contradict another with the same memberships that has an instruction.
 - **What if a product has a trait that no box is named for?** If a `traits` column lists it, the
@@ -36,6 +32,8 @@
 4. A product for which the drawing has no instruction is listed as uncovered.
 5. Every product is counted once, as assigned, conflicted or uncovered.
 6. A drawing or a list that can't be read is refused with the place of the mistake, never guessed at.
+7. Every word that I type in a region, outside a comment, is in that region's instruction, or the
+   drawing is refused with a place. A repeated paragraph counts once.
 
 ## Other rules
 - Columns are counted as an editor shows them: tab stops are 8 apart, a wide character takes two,
@@ -53,7 +51,9 @@
   (unless a digit follows) and `+word+` are read as the start of a box.
 - A `+` in a name or an instruction that has two strokes straight under it may be taken for a corner,
   and a corner with no dash beside it and no `|` under it may be missed. The drawing is then refused.
-- Inside a box, `#` is ordinary text. A comment that hides some of a box's lines is refused.
+- A comment can start a line, or follow a box's outline outside all the boxes, and then it ends at
+  the next box. In both places, a `#` with anything but a blank or the end of the line after it is
+  refused, even if that's an outline. A comment that hides some of a box's lines is refused.
 - Regions that only touch diagonally are separate, and so is a gap that boxes surround.
 - A combination that's drawn but has no instruction is listed under "Blank regions". That alone
   doesn't change the exit code.

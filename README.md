@@ -60,7 +60,8 @@ refused, and 3 if the report couldn't be written.
   can be read in more than one way.
 - All the text in a region is its instruction. **Text outside every box is the instruction for
   products with none of the traits,** so put a title or a comment on a line of its own that starts
-  with `#`.
+  with `#` and a blank. `#2 only` is refused there, but inside a box or after other words, `#` is
+  text. To set a box aside, put `# ` before each of its lines.
 - Two regions contradict each other if they have the same traits and different instructions. Case,
   spacing and line breaks within a paragraph don't count as differences.
 

@@ -20,6 +20,7 @@ pub data Drawing { trait_names: List<Text>, regions: List<Region> }
 
 pub fn read(text: Str) -> Drawing {
   read_grid(Grid(text)) catch mistake {
+    if mistake.problem is :unclear_hash { fail mistake }
     at = find_hidden_outline(text) else fail mistake
     fail Mistake { at, problem: :hidden_by_comment }
   }
@@ -43,9 +44,20 @@ fn find_hidden_outline(text: Str) -> Point? {
 }
 
 fn read_grid(grid: Grid) -> Drawing {
-  boxes = outlines.find_boxes(grid)
+  boxes = outlines.find_boxes(grid) catch mistake {
+    // A line that was meant as a comment may be what broke the outlines.
+    for row in 0..grid.height() {
+      check_no_unclear_hash(grid, [], Span { row, start: 0, end: grid.row_width(row) })
+    }
+
+    fail mistake
+  }
+
   spans = between_outlines(grid, boxes)
-  for span in spans { check_no_stray_line(grid, span) }
+  for span in spans {
+    check_no_unclear_hash(grid, boxes, span)
+    check_no_stray_line(grid, span)
+  }
 
   var areas = connected_groups(spans)
   surroundings = areas.remove(0)
@@ -98,26 +110,24 @@ fn read_regions(grid: Grid, boxes: [NamedBox], areas: [List<Span>]) -> Drawing {
   traits = traits_of(boxes)
   Drawing {
     trait_names: traits.map(each => each.name),
-    regions: areas.map(area => read_region(grid, traits, area)),
+    regions: areas.map(area => read_region(grid, boxes, traits, area)),
   }
 }
 
-fn read_region(grid: Grid, traits: [Trait], area: [Span]) -> Region {
+fn read_region(grid: Grid, boxes: [NamedBox], traits: [Trait], area: [Span]) -> Region {
   claim result.membership == membership_at(traits, area[0].first_point())
 
   membership = membership_at(traits, area[0].first_point())
-  is_outside = not membership.has(true)
-  typed = area.filter(span => {
-    text = text_in(grid, span)
-    not text.is_empty() and not (is_outside and is_comment(text))
-  })
-
+  typed = area.filter(span => has_instruction(grid, boxes, span))
   first = typed.first()
     else return Region { membership, instruction: none, at: area[0].first_point() }
 
-  var at = first.first_point()
-  while grid.is_blank(at) { at = at.right() }
-  Region { membership, instruction: instruction_in(grid, typed), at }
+  Region { membership, instruction: instruction_in(grid, typed), at: start_of_text(grid, first) }
+}
+
+fn has_instruction(grid: Grid, boxes: [NamedBox], span: Span) -> Bool {
+  text = text_in(grid, span)
+  not text.is_empty() and not (is_comment(text) and is_outside(boxes, span))
 }
 
 // Lines that follow one another make a paragraph. All of a region's paragraphs apply, and one
@@ -129,6 +139,25 @@ fn instruction_in(grid: Grid, typed: [Span]) -> Text {
 }
 
 fn text_in(grid: Grid, span: Span) -> Text { grid.words(span.row, span.start, span.end) }
+
+// The span must have some text.
+fn start_of_text(grid: Grid, span: Span) -> Point {
+  var at = span.first_point()
+  while grid.is_blank(at) { at = at.right() }
+  at
+}
+
+fn is_outside(boxes: [NamedBox], span: Span) -> Bool {
+  not boxes.any(box => box.contains(span.first_point()))
+}
+
+// Where a comment can start, "#2 only" could be meant as one, or as an instruction.
+fn check_no_unclear_hash(grid: Grid, boxes: [NamedBox], span: Span) {
+  text = grid.words(span.row, span.start, span.end + 1)  // with any outline that follows the #
+  if text.starts_with("#") and not is_comment(text) and is_outside(boxes, span) {
+    fail Mistake { at: start_of_text(grid, span), problem: :unclear_hash }
+  }
+}
 
 // What's left of a damaged box mustn't pass for an instruction.
 fn check_no_stray_line(grid: Grid, span: Span) {

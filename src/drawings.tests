@@ -87,6 +87,28 @@ test "outside the boxes, # starts a comment" {
   expect regions_in(text) == ["A:#2 box", ":"]
 }
 
+// The problem, and the row and column where it is.
+fn mistake_in(text: Str) -> Text {
+  _ = read(text) catch e { return "{e.problem.name} {e.at.row},{e.at.column}" }
+  "no mistake"
+}
+
+test "a comment's # needs a blank after it, and not an outline" {
+  expect mistake_in("+-A-+  +-B-+\n|   | #|   |\n+---+  +---+") == "unclear_hash 1,6"
+  expect regions_in("+-A-+  +-B-+\n|   |# |  #|#\n+---+  +---+\n#") == ["A:", "B:#", ":"]
+}
+
+test "a # with no blank is named as the mistake, whatever it does to the outlines" {
+  expect mistake_in("#2 only") == "unclear_hash 0,0"
+  expect mistake_in("+-A-+\n#|   |\n+---+") == "unclear_hash 1,0"
+  expect mistake_in("#+-A-+\n#|   |\n#+---+") == "unclear_hash 0,0"
+  expect mistake_in("# +-A-+\n##|   |\n# +---+") == "unclear_hash 1,0"
+}
+
+test "a box drawn with # beside another is refused at its first corner" {
+  expect mistake_in("+-A-+ ##B##\n|   | #   #\n+---+ #   #\n      #####") == "unclear_hash 0,6"
+}
+
 test "a comment that hides part of a box is named as the mistake" {
   expect read("    +-A-+\n# x |   |\n    +---+") fails Mistake {
     at: Point { row: 1, column: 4 },

@@ -46,7 +46,7 @@ table stroke_of(character: Char) -> Stroke? {
 // and a wide space by a space.
 pub type Grid { rows: List<List<Str>> }
 
-// A line that starts with # is a comment, and becomes a blank row unless `shows_comments`.
+// A line that starts with a comment becomes a blank row, unless `shows_comments`.
 pub fn Grid.new(text: Str, shows_comments: Bool = false) -> Grid {
   var rows = List<List<Str>>()
   for line in text.trim_prefix("\u{feff}").lines() {
@@ -56,7 +56,12 @@ pub fn Grid.new(text: Str, shows_comments: Bool = false) -> Grid {
   Grid { rows }
 }
 
-pub fn is_comment(text: Str) -> Bool { unicode.trim(text).starts_with("#") }
+// A comment starts with a # that's a word of its own, unlike the one in "#2 only".
+pub fn is_comment(text: Str) -> Bool {
+  rest = unicode.trim(text).strip_prefix("#") else return false
+  next = rest.chars.first_where(each => not unicode.is_default_ignorable(each)) else return true
+  next.is_space()
+}
 
 fn cells_of(line: Str) -> List<Str> {
   var cells = List<Str>()

@@ -14,6 +14,7 @@ pub table Problem    | message: Str {
   unclear_crossing   | "this could be a crossing or part of the name; move the name clear of it"
   unclear_dash       | "this dash could be part of the edge or of the name; put the name in [ ]"
   hidden_by_comment  | "a line that starts with # is all comment, so this part of a box is hidden"
+  unclear_hash       | "put a blank after # to start a comment, or a word before it; draw boxes with + - |"
 }
 
 pub data Mistake { at: Point, problem: Problem }
