@@ -197,6 +197,48 @@ test "text that starts with # is refused, and not dropped as a comment" with sce
   })
 }
 
+test "two notes side by side are refused, and not shuffled together" with scenarios {
+  drawing = """
+    +-- Fragile ---------+
+    | Do not     Keep    |
+    | stack      upright |
+    +--------------------+
+    Ship
+    """
+  message =
+    "this may be a second note; put it under the first, or leave at most two blanks before it"
+  with_examples(() => {
+    write_file("d.txt", drawing)
+    expect run_command("d.txt") == refused("d.txt: line 2, column 14: {message}")
+  })
+}
+
+test "notes side by side are read apart if an outline is between them" with scenarios {
+  drawing = """
+    +-- Fragile -----------------+
+    | Wrap   +-- Cold --+  Tag   |
+    | well   | Chill    |  twice |
+    |        +----------+        |
+    |                            |
+    +----------------------------+
+    Ship
+    """
+  stdout = """
+    Rules
+      If a product is Fragile, but not Cold:
+        Wrap well; Tag twice
+      If a product is Fragile and Cold:
+        Chill
+      If a product is neither Fragile nor Cold:
+        Ship
+
+    """
+  with_examples(() => {
+    write_file("d.txt", drawing)
+    expect run_command("d.txt") == CommandResult { stdout }
+  })
+}
+
 test "a file that isn't UTF-8 is refused with the line that shows it" with scenarios {
   with_examples(() => {
     write_file("latin1", concat(["name,traits\nMug,\nCaf", [0xe9], " table,\n"]))
