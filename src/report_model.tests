@@ -123,7 +123,7 @@ fn expected_run(drawn: Drawn, list: [Listed]?) -> CommandResult {
 
 test "the report and the exit code are those of a model" (sketch: Sketch, picks: List<Pick>)
     with scenarios {
-  drawn = sketch.draw(:roomy)
+  drawn = sketch.without_wide_gaps().draw(:roomy)
   var list = "name,traits\n", products = List<Listed>()
   for index, pick in picks {
     var traits = drawn.regions[pick.region % drawn.regions.size].names

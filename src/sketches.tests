@@ -52,7 +52,8 @@ type Note {
   place: u16,
 }
 
-pub type Sketch { shapes: [Shape; 6], notes: [Note?; 7], style: Style }
+// One wide gap gets a whole drawing refused, so only some drawings may have them.
+pub type Sketch { shapes: [Shape; 6], notes: [Note?; 7], style: Style, allows_wide_gaps: Bool }
 
 // In a crowded drawing, names may cover crossings and touch corners, and instructions may touch the
 // lines beside them.
@@ -64,12 +65,14 @@ pub table Spacing | margin: Int {
 // `names` are those of the boxes around it, in lower case, sorted and without repeats.
 pub data DrawnRegion { names: List<Text>, instruction: Text?, at: Cell }
 
-// The traits and the regions are in the order that a report gives them.
+// The traits and the regions are in the order that a report gives them. `after_wide_gaps` has the
+// words that follow three or more blanks, in a paragraph of several lines.
 pub data Drawn {
   text: Text,
   trait_names: List<Text>,
   regions: List<DrawnRegion>,
   has_false_side: Bool,
+  after_wide_gaps: List<Cell>,
 }
 
 pub fn name_set(names: [Text]) -> List<Text> {
@@ -80,7 +83,7 @@ pub fn Sketch.draw(self, spacing: Spacing) -> Drawn {
   var page = Page { height: 28, width: 76 }
   for shape in @shapes { shape.draw(edit page, @style, spacing) }
 
-  var regions = List<DrawnRegion>()
+  var regions = List<DrawnRegion>(), after_wide_gaps = List<Cell>()
   for index, cells in page.regions() {
     var region = DrawnRegion {
       names: name_set(page.names_around(cells[0])),
@@ -88,8 +91,8 @@ pub fn Sketch.draw(self, spacing: Spacing) -> Drawn {
       at: cells[0],
     }
 
-    if @notes[index % @notes.size] is some(note)
-        and note.type_in(edit page, cells, spacing) is some(at) {
+    if @note(index) is some(note) and note.type_in(edit page, cells, spacing) is some(at) {
+      after_wide_gaps.append(note.after_wide_gaps(at))
       region.instruction = cased(note.instruction.text, note.in_capitals)
       region.at = at
     }
@@ -103,7 +106,16 @@ pub fn Sketch.draw(self, spacing: Spacing) -> Drawn {
     trait_names: names.group_by(name => name.lower_ascii()).map((_, spellings) => spellings[0]),
     regions: regions[1..] + regions[..1],
     has_false_side: has_false_side(page),
+    after_wide_gaps,
   }
+}
+
+pub fn Sketch.without_wide_gaps(self) -> Sketch { Sketch { ..self, allows_wide_gaps: false } }
+
+fn Sketch.note(self, index: Int) -> Note? {
+  note = try @notes[index % @notes.size]
+  if @allows_wide_gaps or note.after_wide_gaps((0, 0)).is_empty() { return note }
+  Note { ..note, spaces: 2 }
 }
 
 // Whether a typed plus stands on two strokes, as a corner does. NOTES.md lets that be refused.
@@ -171,6 +183,19 @@ fn Note.lines(self) -> List<Text> {
   }
 
   lines
+}
+
+fn Note.after_wide_gaps(self, start: Cell) -> List<Cell> {
+  lines = @lines()
+  var cells = List<Cell>()
+  for index, line in lines {
+    has_neighbor = [index - 1, index + 1].any(other => not (lines.get(other) else "").is_empty())
+    if @spaces >= 3 and has_neighbor and line.find(' ') is some(gap) {
+      cells.push((start.0 + index, start.1 + gap + @spaces))
+    }
+  }
+
+  cells
 }
 
 // Returns where the note starts, or none if the region has no room for it.

@@ -8,6 +8,7 @@ import ./pages { Outline, Page, Style }
 import ./sketches { Drawn, DrawnRegion, Name, Sketch, name_set, write }
 
 fn expect_same(drawing: Drawing, drawn: Drawn) {
+  expect drawn.after_wide_gaps.is_empty()
   expect drawing.trait_names == drawn.trait_names
   regions = drawing.regions.map(region => {
     var names = List<Text>()
@@ -29,7 +30,9 @@ test "each instruction is read whole, with the names of the boxes around it" (sk
   drawn = sketch.draw(:roomy)
   drawing = drawings.read(drawn.text) catch mistake {
     if drawn.has_false_side { return }
-    panic("{mistake} in {drawn.text}")
+    at = drawn.after_wide_gaps.min() else panic("{mistake} in {drawn.text}")
+    expect mistake.problem.name == "wide_gap" and (mistake.at.row, mistake.at.column) == at
+    return
   }
 
   expect_same(drawing, drawn)

@@ -40,18 +40,21 @@ table Blank  | text: Str  | width: Int? {
 type Line { is_indented: Bool, words: [(Blank, Word)?; 4] }
 type Note { place: Place, lines: [Line; note_height] }
 
-type TypedWord { word: Word, at: Point }
+// `gap` is the number of blank columns between it and the word before, if there is one.
+type TypedWord { word: Word, at: Point, gap: Int }
 type TypedLine { text: Text, end: Int, words: List<TypedWord> }
 
 fn Line.typed_at(self, row: Int, left: Int) -> TypedLine {
   var line = TypedLine { text: "", end: left, words: [] }
   for (blank, word) in @words.filter_map(each => each) {
+    width = blank.width else (8 - line.end % 8)
     if @is_indented or not line.words.is_empty() {
       line.text.add(blank.text)
-      line.end += blank.width else (8 - line.end % 8)
+      line.end += width
     }
 
-    line.words.push(TypedWord { word, at: Point { row, column: line.end } })
+    gap = if line.words.is_empty() { 0 } else { width }
+    line.words.push(TypedWord { word, at: Point { row, column: line.end }, gap })
     line.text.add(word.text)
     line.end += word.width
   }
@@ -105,8 +108,12 @@ fn Note.expected(self) -> Outcome {
 
   var paragraphs = List<Text>()
   for lines in @paragraphs() {
-    words = lines.flat_map(line => line.words).map(each => each.word.text)
-    paragraphs.push_unique(words.join(" ").replace("\u{200b}", ""))
+    words = lines.flat_map(line => line.words)
+    if lines.size >= 2 and words.first_where(each => each.gap >= 3) is some(apart) {
+      return :refused("wide_gap", apart.at)
+    }
+
+    paragraphs.push_unique(words.map(each => each.word.text).join(" ").replace("\u{200b}", ""))
   }
 
   :accepted(if paragraphs.is_empty() { [] } else { [paragraphs.join("; ")] })
