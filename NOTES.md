@@ -12,9 +12,6 @@
 - **Are two paragraphs in one region a contradiction?** They're taken as one instruction, joined by
   a semicolon. A paragraph that's repeated counts once. Two regions only agree if they have the same
   paragraphs in the same order.
-- **Can two notes stand side by side in one region?** Lines are read straight across, so `Do not /
-  stack` beside `Keep / upright` becomes "Do not Keep stack upright". A wide gap could start a new
-  paragraph or be refused, but text that's spaced out would then be split or refused too.
 - **Should a box drawn with `*`, `~` or `.` be refused?** Only `+`, `-`, `=`, `|` and box-drawing
   characters are lines, so such a box is read as part of the instruction around it.
 - **What if a product is listed twice?** Each row is taken as a product of its own, since names
@@ -54,6 +51,8 @@
 - A comment can start a line, or follow a box's outline outside all the boxes, and then it ends at
   the next box. In both places, a `#` with anything but a blank or the end of the line after it is
   refused, even if that's an outline. A comment that hides some of a box's lines is refused.
+- A wide gap is refused at the word after it, and the first on the page is named. Words with an
+  outline between them have no gap, and a comment or a paragraph of one line may be spaced freely.
 - Regions that only touch diagonally are separate, and so is a gap that boxes surround.
 - A combination that's drawn but has no instruction is listed under "Blank regions". That alone
   doesn't change the exit code.

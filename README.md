@@ -62,6 +62,8 @@ refused, and 3 if the report couldn't be written.
   products with none of the traits,** so put a title or a comment on a line of its own that starts
   with `#` and a blank. `#2 only` is refused there, but inside a box or after other words, `#` is
   text. To set a box aside, put `# ` before each of its lines.
+- Put a region's notes one under another. In a paragraph of two or more lines, a gap of three or
+  more blank columns between two words is refused, since it may be two notes or a table.
 - Two regions contradict each other if they have the same traits and different instructions. Case,
   spacing and line breaks within a paragraph don't count as differences.
 

@@ -9,7 +9,8 @@ import ./spans {
 import ./spelling { key_of }
 import ./traits { Membership, Trait, is_same_name, membership_at, names_each_once, traits_of }
 
-const max_dashes_in_text = 2  // People type -- for a dash, but any more make a line.
+const max_dashes_in_text = 2        // People type -- for a dash, but any more make a line.
+const max_blanks_between_words = 2  // Any more may set two notes apart.
 
 // A connected part of the page that no outline crosses. `at` is where its instruction starts, or
 // its first cell if it's blank.
@@ -58,6 +59,8 @@ fn read_grid(grid: Grid) -> Drawing {
     check_no_unclear_hash(grid, boxes, span)
     check_no_stray_line(grid, span)
   }
+
+  check_no_wide_gap(grid, spans.filter(span => has_instruction(grid, boxes, span)))
 
   var areas = connected_groups(spans)
   surroundings = areas.remove(0)
@@ -157,6 +160,25 @@ fn check_no_unclear_hash(grid: Grid, boxes: [NamedBox], span: Span) {
   if text.starts_with("#") and not is_comment(text) and is_outside(boxes, span) {
     fail Mistake { at: start_of_text(grid, span), problem: :unclear_hash }
   }
+}
+
+// A paragraph's lines are read straight across, which would shuffle two notes that are side by
+// side, or the columns of a table.
+fn check_no_wide_gap(grid: Grid, typed: [Span]) {
+  lines = connected_groups(typed).filter(paragraph => paragraph.size > 1).flat_map(each => each)
+  words = lines.filter_map(line => word_after_wide_gap(grid, line))
+  if words.min_by(at => (at.row, at.column)) is some(at) { fail Mistake { at, problem: :wide_gap } }
+}
+
+fn word_after_wide_gap(grid: Grid, line: Span) -> Point? {
+  var blanks = 0
+  for column in start_of_text(grid, line).column..min(line.end, grid.row_width(line.row)) {
+    at = Point { row: line.row, column }
+    if not grid.is_blank(at) and blanks > max_blanks_between_words { return at }
+    blanks = if grid.is_blank(at) { blanks + 1 } else { 0 }
+  }
+
+  none
 }
 
 // What's left of a damaged box mustn't pass for an instruction.

@@ -109,6 +109,25 @@ test "a box drawn with # beside another is refused at its first corner" {
   expect mistake_in("+-A-+ ##B##\n|   | #   #\n+---+ #   #\n      #####") == "unclear_hash 0,6"
 }
 
+test "a gap is measured in columns, and a tab counts as those that it fills" {
+  start = "+-A-+\n|   |\n+---+\nShip\n"
+  expect regions_in("{start}cartons\tfirst")[1] == ":Ship cartons first"
+  expect regions_in("{start}carton\tfirst")[1] == ":Ship carton first"
+  expect mistake_in("{start}boxes\tfirst") == "wide_gap 4,8"
+  expect mistake_in("{start}易碎\u{3000} 品") == "wide_gap 4,7"
+}
+
+test "the first wide gap on the page is named, whichever paragraph it's in" {
+  text = """
+    +- A ---+
+    | a     | d
+    | b     | e   f   g
+    | c   c |
+    +-------+
+    """
+  expect mistake_in(text) == "wide_gap 2,14"
+}
+
 test "a comment that hides part of a box is named as the mistake" {
   expect read("    +-A-+\n# x |   |\n    +---+") fails Mistake {
     at: Point { row: 1, column: 4 },

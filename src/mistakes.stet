@@ -15,6 +15,7 @@ pub table Problem    | message: Str {
   unclear_dash       | "this dash could be part of the edge or of the name; put the name in [ ]"
   hidden_by_comment  | "a line that starts with # is all comment, so this part of a box is hidden"
   unclear_hash       | "put a blank after # to start a comment, or a word before it; draw boxes with + - |"
+  wide_gap           | "this may be a second note; put it under the first, or leave at most two blanks before it"
 }
 
 pub data Mistake { at: Point, problem: Problem }
