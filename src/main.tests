@@ -239,6 +239,43 @@ test "notes side by side are read apart if an outline is between them" with scen
   })
 }
 
+test "a box drawn with stars is refused, and not read as an instruction" with scenarios {
+  message = "this line isn't part of a closed box; draw boxes with + - |, or type at most three of these in a row"
+  with_examples(() => {
+    write_drawing("Ship\n\n**** Hazmat ****\n* Ground only  *\n****************\n")
+    expect run_command("d.txt") == refused("d.txt: line 6, column 4: {message}")
+  })
+}
+
+test "hashes, marks and spacing that can't be misread are left alone" with scenarios {
+  drawing = """
+    # Policy     for May ........
+    #
+    # +-- Old --+
+    # | Hold    |
+    # +---------+
+    +-- Fragile ----------------+
+    | #3 carton.  **Urgent**    |  # since     May
+    | Wait...  then tape        |
+    |                           |
+    | Label        twice        |
+    +---------------------------+
+    Ship in carton #2
+    """
+  stdout = """
+    Rules
+      If a product is Fragile:
+        #3 carton. **Urgent** Wait... then tape; Label twice
+      If a product is not Fragile:
+        Ship in carton #2
+
+    """
+  with_examples(() => {
+    write_file("d.txt", drawing)
+    expect run_command("d.txt") == CommandResult { stdout }
+  })
+}
+
 test "a file that isn't UTF-8 is refused with the line that shows it" with scenarios {
   with_examples(() => {
     write_file("latin1", concat(["name,traits\nMug,\nCaf", [0xe9], " table,\n"]))
