@@ -1,5 +1,6 @@
 // Types generated notes in and around two boxes. Every word that isn't in a comment has to be in
 // the instruction, unless the drawing is refused at the place that the rules name.
+import unicode
 import ./drawings
 import ./grid { Point }
 
@@ -66,12 +67,12 @@ fn Note.typed(self) -> List<TypedLine> {
   List.filled_by(note_height, index => @lines[index].typed_at(@place.top + index, @place.left))
 }
 
-fn Note.drawing(self) -> Text {
+fn drawing_with(lines: [TypedLine], chosen: Place) -> Text {
   line = "-".repeat(note_width - 2)
   edge = "+-A{line}+{" ".repeat(note_width)}+B+\n"
   var beside = "", under = ""
-  for typed in @typed() {
-    cells = Place.all.map(place => if place == @place {
+  for typed in lines {
+    cells = Place.all.map(place => if place == chosen {
       typed.text + " ".repeat(place.left + note_width - typed.end)
     } else {
       " ".repeat(note_width)
@@ -81,7 +82,8 @@ fn Note.drawing(self) -> Text {
     under.add("{cells[3].trim_end()}\n")
   }
 
-  "{edge}{beside}{edge}\n{under}"
+  gap = "\n".repeat(Place.under_them.top - lines.size - 2)
+  "{edge}{beside}{edge}{gap}{under}"
 }
 
 fn Note.is_comment(self, line: TypedLine) -> Bool {
@@ -125,5 +127,39 @@ fn outcome_of(text: Str) -> Outcome {
 }
 
 test "every word outside a comment is in the instruction, or is refused at its place" (note: Note) {
-  expect outcome_of(note.drawing()) == note.expected()
+  expect outcome_of(drawing_with(note.typed(), note.place)) == note.expected()
+}
+
+// `before` comes before the marks on their line.
+table Setting  | before: Str | is_comment: Bool {
+  alone        | ""          | false
+  after_a_word | "Ship "     | false
+  in_a_word    | "易"        | false
+  in_a_comment | "# "        | true
+}
+
+// The marks are the printable ASCII characters that aren't strokes, and two others.
+test "a run of one mark is text, unless it's long enough to be a line, wherever it's typed" {
+  place = each(Place.all)
+  setting = each(Setting.all)
+  is_dropped = setting.is_comment and place is not :inside_a_box
+  start = place.left + unicode.display_width(setting.before)
+  marks = List.filled_by(94, step => Char(u8(33 + step))) + "…·".char_list()
+  for mark in marks.filter(each => each is not '+' | '-' | '=' | '|') {
+    for count in [3, 4, 9] {
+      text = setting.before + "{mark}".repeat(count)
+      line = TypedLine { text, end: start + count, words: [] }
+      expected: Outcome = if is_dropped and place is :under_them {
+        :accepted([])
+      } else if mark == '#' and setting is :alone and place is not :inside_a_box {
+        :refused("unclear_hash", Point { row: place.top, column: start })
+      } else if mark is '*' | '~' | '_' | '.' | '#' and count >= 4 {
+        :refused("stray_marks", Point { row: place.top, column: start + 3 })
+      } else {
+        :accepted(if is_dropped { [] } else { [text] })
+      }
+
+      expect outcome_of(drawing_with([line], place)) == expected
+    }
+  }
 }
