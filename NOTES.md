@@ -12,8 +12,6 @@
 - **Are two paragraphs in one region a contradiction?** They're taken as one instruction, joined by
   a semicolon. A paragraph that's repeated counts once. Two regions only agree if they have the same
   paragraphs in the same order.
-- **Should a box drawn with `*`, `~` or `.` be refused?** Only `+`, `-`, `=`, `|` and box-drawing
-  characters are lines, so such a box is read as part of the instruction around it.
 - **What if a product is listed twice?** Each row is taken as a product of its own, since names
   needn't be unique.
 - **If a side crosses `-- Grade A+ --` at the `+`, is the box Grade A or Grade A+?** It could be
@@ -43,9 +41,10 @@
 - A name may hold `+` and single dashes. Two dashes in a row, or one beside a corner or a crossing,
   belong to the edge. One that stands apart at either end, as in `Grade A -`, is refused unless the
   name is in brackets.
-- An instruction can't hold a `|`, a box-drawing corner or more than two dashes in a row, even as
-  `- - -`. These are refused as stray lines, as they are in a comment to the right of a box. `+-`
-  (unless a digit follows) and `+word+` are read as the start of a box.
+- An instruction can't hold a `|`, a box-drawing corner, more than two dashes in a row, even as
+  `- - -`, or four in a row of any one of `*`, `~`, `_`, `.` and `#`. These are refused as stray
+  lines, as they are in a comment to the right of a box, at the first character that's too many.
+- `+-` (unless a digit follows) and `+word+` are read as the start of a box.
 - A `+` in a name or an instruction that has two strokes straight under it may be taken for a corner,
   and a corner with no dash beside it and no `|` under it may be missed. The drawing is then refused.
 - A comment can start a line, or follow a box's outline outside all the boxes, and then it ends at

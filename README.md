@@ -53,7 +53,8 @@ refused, and 3 if the report couldn't be written.
 
 ## The drawing
 - Draw rectangles with `+`, `-` and `|`, or with box-drawing characters, in a UTF-8 file. A crossing
-  can be a `+`, or either line can pass over the other.
+  can be a `+`, or either line can pass over the other. Four or more in a row of `*`, `~`, `_`, `.`
+  or `#` are refused as a stray line, while `Wait...` and `**Urgent**` are text.
 - Type each box's name in its top or bottom edge. Boxes with the same name stand for one trait. In
   a dashed edge, put it in brackets: `+- - [Fragile] - -+`.
 - Boxes may overlap, nest or stand apart. They can't share an edge or a corner, since such a drawing

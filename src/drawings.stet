@@ -10,6 +10,7 @@ import ./spelling { key_of }
 import ./traits { Membership, Trait, is_same_name, membership_at, names_each_once, traits_of }
 
 const max_dashes_in_text = 2        // People type -- for a dash, but any more make a line.
+const max_marks_in_text = 3         // People type "Wait...", but any more make a line.
 const max_blanks_between_words = 2  // Any more may set two notes apart.
 
 // A connected part of the page that no outline crosses. `at` is where its instruction starts, or
@@ -181,9 +182,10 @@ fn word_after_wide_gap(grid: Grid, line: Span) -> Point? {
   none
 }
 
-// What's left of a damaged box mustn't pass for an instruction.
+// What's left of a damaged box mustn't pass for an instruction, and nor must a box of stars.
 fn check_no_stray_line(grid: Grid, span: Span) {
   var dashes = 0, loose_dashes = 0  // those in a row, and those of a dashed line
+  var marks = 0                     // how many of the same one are in a row
   for column in span.start..min(span.end, grid.row_width(span.row)) {
     at = Point { row: span.row, column }
     stroke = grid.stroke(at)
@@ -196,7 +198,16 @@ fn check_no_stray_line(grid: Grid, span: Span) {
         or stroke is not (none | some(:horizontal | :plus)) {
       fail Mistake { at, problem: :stray_line }
     }
+
+    marks = if repeats_a_mark(grid, at) { marks + 1 } else { 1 }
+    if marks > max_marks_in_text { fail Mistake { at, problem: :stray_marks } }
   }
+}
+
+// People draw lines with these marks, though no outline is read from them.
+fn repeats_a_mark(grid: Grid, at: Point) -> Bool {
+  mark = grid.character(at)
+  mark is some('*' | '~' | '_' | '.' | '#') and mark == grid.character(at.left())
 }
 
 // Whether it's a dash that touches no word, unlike the last one in "Keep cold -- -18 C".

@@ -164,6 +164,15 @@ test "a line that's no part of a box is refused" {
   }
 }
 
+test "marks only make a line if they're the same, in a row, and not in a name" {
+  text = """
+    +- Misc.... ---------+
+    | ..**~~__ * * * * **|** ...
+    +--------------------+
+    """
+  expect regions_in(text) == ["Misc....:..**~~__ * * * * **", ":** ..."]
+}
+
 test "a dashed line across a box is refused, as a solid one is" {
   expect read("+- A -+\n| a   |\n|- - -|\n| b   |\n+-----+") fails Mistake {
     at: Point { row: 2, column: 5 },

@@ -92,10 +92,13 @@ fn Grid.cell(self, at: Point) -> Str {
   cells.get(at.column) else " "
 }
 
-pub fn Grid.stroke(self, at: Point) -> Stroke? {
+// Leaves out any accents or invisible characters that share the cell.
+pub fn Grid.character(self, at: Point) -> Char? {
   (character, _) = try @cell(at).bytes.decode_char(0)
-  stroke_of(character)
+  character
 }
+
+pub fn Grid.stroke(self, at: Point) -> Stroke? { stroke_of(try @character(at)) }
 
 pub fn Grid.is_blank(self, at: Point) -> Bool {
   cell = @cell(at)

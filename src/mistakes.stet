@@ -9,6 +9,7 @@ pub table Problem    | message: Str {
   missing_corner     | "expected a box's bottom right corner here"
   shared_edge        | "outlines join here; boxes may cross, but can't share an edge or a corner"
   stray_line         | "this line isn't part of a closed box"
+  stray_marks        | "this line isn't part of a closed box; draw boxes with + - |, or type at most three of these in a row"
   no_name            | "this box has no name; type one in its top edge, like this: +-- Fragile --+"
   two_names          | "this box has more than one name, or a line cuts its name in two"
   unclear_crossing   | "this could be a crossing or part of the name; move the name clear of it"
