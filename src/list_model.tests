@@ -1,4 +1,5 @@
 // Writes generated product lists, and expects to read back what was written.
+import csv
 import unicode
 import ./products { BadList, Product, ProductList }
 
@@ -13,6 +14,7 @@ table Column | heading: Str | role: Role {
   cold       | "Cold"       | :holds_trait
   cold_chain | "Cold chain" | :holds_trait
   eea        | "EEA"        | :holds_trait
+  large      | "Over 40\""  | :holds_trait
   non_eea    | "Non-EEA"    | :holds_trait
   adults     | "Âge 18+"    | :holds_trait
   traits     | "Traits"     | :holds_trait
@@ -38,21 +40,26 @@ table Name   | text: Str {
   punctuated | "Mug, blue; 12\" | tall"
   two_lines  | "Floor\nmirror"
   like_a_yes | "1"
+  inches     | "12\" plate"
+  two_sizes  | " 8\" x 10\"\" frame"
+  ends_so    | "Ruler 6\""
+  starts_so  | " \"Chef\" knife"
 }
 
 type Gap = nothing | empty_line | spaces | empty_cells
 type HeadingStyle = as_drawn | capitals | spaced_out | wrapped
 
 // `answers` has one for each Column, so a column that isn't a trait looks just like one that is.
-type Row { name: Name, answers: [(Bool, Spelling); 10], gap_before: Gap }
+type Row { name: Name, answers: [(Bool, Spelling); 11], gap_before: Gap }
 
 type Sheet {
-  column_ranks: [u8; 10],
-  box_ranks: [u8; 10],
-  has_box: [Bool; 10],
+  column_ranks: [u8; 11],
+  box_ranks: [u8; 11],
+  has_box: [Bool; 11],
   separator: Separator,
   heading_style: HeadingStyle,
   has_crlf: Bool,
+  quotes_inch_marks: Bool,
   rows: List<Row>,
 }
 
@@ -72,7 +79,10 @@ fn Sheet.drawn(self) -> List<Column> {
 
 fn Sheet.line_of(self, cells: [Text]) -> Text {
   written = cells.map(cell => {
-    needs_quotes = cell.contains(@separator.text) or cell.has('"') or cell.has('\n')
+    needs_quotes = cell.contains(@separator.text)
+      or cell.has('\n')
+      or cell.trim().starts_with(`"`)
+      or (@quotes_inch_marks and cell.has('"'))
     if needs_quotes { "\"{cell.replace(`"`, `""`)}\"" } else { cell }
   })
 
@@ -173,4 +183,37 @@ test "a traits column gives a product just the traits that it lists" (picks: Lis
   product = products.read("sku,traits\nA,\"{cell}\"", box_names).products[0]
   expect product.membership == box_names.map(name => listed.has(name))
   expect product.undrawn_traits.is_empty()
+}
+
+// Ways to start a cell with a quote, of which only the first two are good CSV.
+const quoted_cells: List<Text> = [
+  `"Mug, 9"" tall"`,
+  "\"Floor\nmirror 6\"",
+  `"Big tray`,
+  `"`,
+  `"Chef" knife`,
+  `"Chef"s 8" knife`,
+  `"Mug" `,
+]
+
+const blanks: List<Text> = ["", " ", "\t", "\u{a0}", "\u{3000} ", "\u{200b}"]
+
+// The strict reader says what's right, of the same list without its inch marks.
+test "a cell that starts with a quote, blanks aside, is read or refused as strict CSV" {
+  separator = each(Separator.all).text
+  cell = each(blanks.filter(blank => blank != separator)) + each(quoted_cells)
+  text = "Cold|name\nyes|12” plate\nno|{cell}\nyes|Mug\n".replace("|", separator)
+  with_inch_marks = text.replace("”", `"`)
+
+  rows = csv.rows(text, csv.guess_separator(text.lines()[0])) catch e {
+    _ = products.read(with_inch_marks, ["Cold"]) catch refusal {
+      expect refusal == BadList { line: e.line, message: "{e.kind.message()}" }
+      return
+    }
+
+    panic("it was accepted")
+  }
+
+  expect products.read(with_inch_marks, ["Cold"]).products.map(each => each.name)
+    == rows[1..].map(row => row[1].replace("”", `"`))
 }
