@@ -1,6 +1,11 @@
 # Notes
 
 ## Open questions
+- **What if a quote is left open, and a later name ends in an inch mark?** With `"Big tray` on one
+  line and `Ruler 6"` in the same column of a later one, the mark closes the quote, so those rows
+  are read as one product whose name has several lines. That goes against rule 8. But it's just how
+  such a name is written, and a cell that starts with a quote has to be read as it always was.
+  Refusing line breaks in a product's cells would rule it out.
 - **Is text outside every box an instruction or a caption?** It's taken as the instruction for
   products with none of the traits, since being outside matters as much as being inside. So a title
   has to be marked as a comment, with `#`.
@@ -29,6 +34,8 @@
 6. A drawing or a list that can't be read is refused with the place of the mistake, never guessed at.
 7. Every word that I type in a region, outside a comment, is in that region's instruction, or the
    drawing is refused with a place. A repeated paragraph counts once.
+8. An inch mark never joins two products' rows or shifts a product's cells (but see the question
+   above).
 
 ## Other rules
 - Columns are counted as an editor shows them: tab stops are 8 apart, a wide character takes two,
@@ -55,8 +62,10 @@
 - Regions that only touch diagonally are separate, and so is a gap that boxes surround.
 - A combination that's drawn but has no instruction is listed under "Blank regions". That alone
   doesn't change the exit code.
-- A list's cells may be separated by commas, semicolons, tabs or bars. Empty rows are skipped. A
-  cell that holds a `"`, as in `12" plate`, has to be quoted, and lines end in LF or CR LF.
+- A list's cells may be separated by commas, semicolons, tabs or bars. Empty rows are skipped, and
+  lines end in LF or CR LF.
+- A cell that starts with `"` is quoted, and has to end at its closing quote. If blanks of any kind
+  or invisible characters come before that first `"`, the list is refused.
 - Yes and no may also be y/n, true/false or 1/0. A blank is refused, since it may mean "not checked".
 - In a `traits` column, traits are separated by `;`, `,` or `|`, and a blank means none. A list can't
   have both that column and a column for a box. If a box is named Traits, the column is that box's.

@@ -74,6 +74,8 @@ It's a UTF-8 CSV file with a header, and one product on each row. Give it either
 - one column named `traits`, with cells such as `Fragile; Imported`. A product that lists a trait
   with no box is uncovered.
 
+A `"` is ordinary text in a cell that doesn't start with one, so `12" plate` needs no quotes.
+
 ## How far to trust it
 The proofs start from the boxes, instructions and products that have been read, and are about runs
 that finish. Indexes and arithmetic are checked at run time. They take on trust the function that

@@ -2,6 +2,7 @@
 // one column that lists them.
 import csv
 import unicode
+import ./inch_marks
 import ./spelling { key_of, single_spaced }
 import ./traits { Membership }
 
@@ -17,7 +18,9 @@ pub data ProductList { products: List<Product>, unused_columns: List<Text> }
 pub data BadList { line: Int, message: Text }
 
 pub fn read(text: Str, trait_names: [Text]) -> ProductList {
-  var reader = csv.reader(text, separator_of(text, trait_names))
+  separator = separator_of(text, trait_names)
+  quoted = inch_marks.quote_cells(text, separator)
+  var reader = csv.reader(quoted, separator)
   layout = read_header(edit reader, trait_names)
 
   // The first column is taken for the name whatever its heading, but may be a trait with no box.
@@ -38,13 +41,18 @@ pub fn read(text: Str, trait_names: [Text]) -> ProductList {
   ProductList { products, unused_columns: layout.headings_besides(names) }
 }
 
-const separators: [csv.Separator; 4] = [',', ';', '\t', '|']
+const separators: List<csv.Separator> = [',', ';', '\t', '|']
 
 // One short row can mislead the guess, so the others are tried if it makes no sense of the header.
+// A quote in the header is only taken for an inch mark if no separator makes it a cell's quote.
 fn separator_of(text: Str, trait_names: [Text]) -> csv.Separator {
   guess = csv.guess_separator(text)
-  if has_header(text, guess, trait_names) { return guess }
-  separators.first_where(each => has_header(text, each, trait_names)) else guess
+  candidates = [guess] + separators
+  candidates.first_where(each => has_header(text, each, trait_names))
+    else candidates.first_where(
+      each => has_header(inch_marks.quote_cells(text, each), each, trait_names)
+    )
+    else guess
 }
 
 fn has_header(text: Str, separator: csv.Separator, trait_names: [Text]) -> Bool {

@@ -91,3 +91,14 @@ test "a box named Traits can have a column" {
 test "a yes-or-no column with no box is reported, even if it comes first" {
   expect read_list("Hazardous,sku,Fragile,Imported\nyes,A,n,n").unused_columns == ["Hazardous"]
 }
+
+test "an inch mark may be in the first cell of the file, or the last" {
+  list = read_list("\u{feff}Size \",Fragile,Imported,name\r\n9\",y,n,Tray 9\"{each("", "\r\n")}")
+  expect list.products.map(each => each.name) == [`9" Tray 9"`]
+}
+
+test "a quoted heading isn't split at a separator inside it, as if it had inch marks" {
+  text = "sku;\"Size,traits,age,etc\";traits\nA;S,x,y,z;Fragile\n"
+  expect csv.guess_separator(text) == ','
+  expect read_list(text).products[0].membership == [true, false]
+}
