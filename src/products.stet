@@ -2,7 +2,7 @@
 // one column that lists them.
 import csv
 import unicode
-import ./inch_marks
+import ./inch_marks { quote_cells }
 import ./spelling { key_of, single_spaced }
 import ./traits { Membership }
 
@@ -19,7 +19,7 @@ pub data BadList { line: Int, message: Text }
 
 pub fn read(text: Str, trait_names: [Text]) -> ProductList {
   separator = separator_of(text, trait_names)
-  quoted = inch_marks.quote_cells(text, separator)
+  quoted = quote_cells(text, separator)
   var reader = csv.reader(quoted, separator)
   layout = read_header(edit reader, trait_names)
 
@@ -44,14 +44,15 @@ pub fn read(text: Str, trait_names: [Text]) -> ProductList {
 const separators: List<csv.Separator> = [',', ';', '\t', '|']
 
 // One short row can mislead the guess, so the others are tried if it makes no sense of the header.
-// A quote in the header is only taken for an inch mark if no separator makes it a cell's quote.
 fn separator_of(text: Str, trait_names: [Text]) -> csv.Separator {
   guess = csv.guess_separator(text)
   candidates = [guess] + separators
+
+  // A quote in the header is only taken for an inch mark if no separator makes it a cell's quote.
+  // The last try can't save the list, but gets a misplaced quote named as the mistake.
   candidates.first_where(each => has_header(text, each, trait_names))
-    else candidates.first_where(
-      each => has_header(inch_marks.quote_cells(text, each), each, trait_names)
-    )
+    else candidates.first_where(each => has_header(quote_cells(text, each), each, trait_names))
+    else candidates.first_where(each => has_header(text.replace(`"`, ""), each, trait_names))
     else guess
 }
 

@@ -102,3 +102,8 @@ test "a quoted heading isn't split at a separator inside it, as if it had inch m
   expect csv.guess_separator(text) == ','
   expect read_list(text).products[0].membership == [true, false]
 }
+
+test "a misplaced quote in the header is named as the mistake, whatever the separator" {
+  header = `sku, "name",Fragile,Imported`.replace(",", each(",", ";", "\t", "|"))
+  expect mistake_in(header) == "1: an unquoted cell contains a quote"
+}
