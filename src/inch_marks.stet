@@ -10,6 +10,8 @@ const byte_order_mark = "\u{feff}"
 // Puts quotes around each such cell, as csv.Reader expects. Every other cell is left as it is, to
 // be read or refused, and the lines keep their numbers.
 pub fn quote_cells(text: Str, separator: csv.Separator) -> Text {
+  if not text.has('"') { return text }
+
   var quoted = "", copied = 0
   var start = if text.starts_with(byte_order_mark) { byte_order_mark.size } else { 0 }
   while start < text.size {
