@@ -6,21 +6,6 @@
   are read as one product whose name has several lines. That goes against rule 8. But it's just how
   such a name is written, and a cell that starts with a quote has to be read as it always was.
   Refusing line breaks in a product's cells would rule it out.
-- **Is text outside every box an instruction or a caption?** It's taken as the instruction for
-  products with none of the traits, since being outside matters as much as being inside. So a title
-  has to be marked as a comment, with `#`.
-- **Does a blank region give a product a place?** It's taken not to, so the product is uncovered. Nor
-  does a blank region contradict another with the same memberships that has an instruction.
-- **What if a product has a trait that no box is named for?** If a `traits` column lists it, the
-  product is uncovered, so that a misspelled "Fragil" isn't handled as not fragile. A column with no
-  box needn't be a trait at all (it could be "In stock"), so it's ignored, and the report names it.
-- **Are two paragraphs in one region a contradiction?** They're taken as one instruction, joined by
-  a semicolon. A paragraph that's repeated counts once. Two regions only agree if they have the same
-  paragraphs in the same order.
-- **What if a product is listed twice?** Each row is taken as a product of its own, since names
-  needn't be unique.
-- **If a side crosses `-- Grade A+ --` at the `+`, is the box Grade A or Grade A+?** It could be
-  either, so it's refused. In `Grade A+--` or `Grade A + --`, it's taken as a crossing.
 
 ## Rules that must always hold
 1. An instruction belongs to exactly the boxes that are drawn around it. The shape where two boxes
@@ -38,6 +23,8 @@
    above).
 
 ## Other rules
+- A blank region doesn't contradict another with the same memberships that has an instruction.
+- A region's paragraphs are joined by a semicolon.
 - Columns are counted as an editor shows them: tab stops are 8 apart, a wide character takes two,
   and invisible characters take none.
 - Invisible characters don't count when names, instructions, headings or traits are compared, and
@@ -54,6 +41,8 @@
 - `+-` (unless a digit follows) and `+word+` are read as the start of a box.
 - A `+` in a name or an instruction that has two strokes straight under it may be taken for a corner,
   and a corner with no dash beside it and no `|` under it may be missed. The drawing is then refused.
+- If a side crosses `-- Grade A+ --` at the `+`, the box could be Grade A or Grade A+, so it's
+  refused. In `Grade A+--` or `Grade A + --`, the `+` is taken as a crossing.
 - A comment can start a line, or follow a box's outline outside all the boxes, and then it ends at
   the next box. In both places, a `#` with anything but a blank or the end of the line after it is
   refused, even if that's an outline. A comment that hides some of a box's lines is refused.

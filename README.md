@@ -63,18 +63,32 @@ refused, and 3 if the report couldn't be written.
   products with none of the traits,** so put a title or a comment on a line of its own that starts
   with `#` and a blank. `#2 only` is refused there, but inside a box or after other words, `#` is
   text. To set a box aside, put `# ` before each of its lines.
+- A blank region gives no product a place.
+- A region's paragraphs make one instruction. Their order counts, since they may be steps, and one
+  that's repeated counts once.
 - Put a region's notes one under another. In a paragraph of two or more lines, a gap of three or
   more blank columns between two words is refused, since it may be two notes or a table.
 - Two regions contradict each other if they have the same traits and different instructions. Case,
   spacing and line breaks within a paragraph don't count as differences.
 
 ## The product list
-It's a UTF-8 CSV file with a header, and one product on each row. Give it either:
+It's a UTF-8 CSV file with a header, and one product on each row, even if a row is repeated. Give it
+either:
 - a yes-or-no column named for each box, as in examples/products.csv, or
 - one column named `traits`, with cells such as `Fragile; Imported`. A product that lists a trait
   with no box is uncovered.
 
 A `"` is ordinary text in a cell that doesn't start with one, so `12" plate` needs no quotes.
+
+## Limits
+- Notes that are less than three columns apart are read straight across, as one.
+- A box drawn with other marks, such as `x` or `* * *`, is read as text.
+- A box that's wholly in comments is left out.
+- A yes-or-no column with no box never makes a product uncovered. It's ignored, and the report names
+  it.
+- A `+` that could be a crossing or a corner may get a good drawing refused.
+- A cell that starts with `"` runs to the closing quote, even over several lines. If that quote is
+  missing, an inch mark at the end of a later cell is taken for it, and can join the rows between.
 
 ## How far to trust it
 The proofs start from the boxes, instructions and products that have been read, and are about runs
@@ -107,7 +121,10 @@ says whether two names or instructions are the same, which is only tested.
 - Following the outlines and reading their names, in drawings that are whole, damaged or crowded.
 - That each region is one whole connected piece, and reading its instruction and where that starts.
   Generated instructions have several words, lines and paragraphs. They and the names have `+` and `-`.
-- Reading the list, with a `traits` column or with yes-or-no columns in any order.
+- That every word outside a comment is in its region's instruction, unless the drawing is refused
+  for a `#`, a wide gap or a stray line.
+- Reading the list, with a `traits` column or with yes-or-no columns in any order, and with inch
+  marks in its names and headings.
 - Refusing a bad file with the place of the mistake. A crowded drawing that's good can be refused
   too (see NOTES.md).
 - The report's wording and layout, and that it has every rule and blank region. The wording includes
