@@ -1,11 +1,7 @@
 # Notes
 
 ## Open questions
-- **What if a quote is left open, and a later name ends in an inch mark?** With `"Big tray` on one
-  line and `Ruler 6"` in the same column of a later one, the mark closes the quote, so those rows
-  are read as one product whose name has several lines. That goes against rule 8. But it's just how
-  such a name is written, and a cell that starts with a quote has to be read as it always was.
-  Refusing line breaks in a product's cells would rule it out.
+None.
 
 ## Rules that must always hold
 1. An instruction belongs to exactly the boxes that are drawn around it. The shape where two boxes
@@ -19,8 +15,13 @@
 6. A drawing or a list that can't be read is refused with the place of the mistake, never guessed at.
 7. Every word that I type in a region, outside a comment, is in that region's instruction, or the
    drawing is refused with a place. A repeated paragraph counts once.
-8. An inch mark never joins two products' rows or shifts a product's cells (but see the question
-   above).
+8. An inch mark outside a quoted cell never joins two products' rows or shifts a product's cells.
+9. `--csv` writes each product on exactly one row, with its own cells intact and the verdict that
+   the report gives it.
+10. An old instruction never decides a verdict, and is never left on a conflicted or uncovered
+    product.
+11. Given its own output and the same drawing, `--csv` prints the same bytes, and no product has
+    changed.
 
 ## Other rules
 - A blank region doesn't contradict another with the same memberships that has an instruction.
@@ -60,6 +61,23 @@
   have both that column and a column for a box. If a box is named Traits, the column is that box's.
 - A box's name may hold those separators, and the longest name that fits is taken. If its pieces are
   all boxes too, as with Wet, Cold and `Wet, cold`, the cell is refused.
-- A product is shown by the first column that isn't a trait, along with any named id, sku, product,
-  item, name or title. A row in which these are all blank is refused. If that first column has some
-  other heading, and only yes, no or blanks, it's also listed as ignored, since it may be a trait.
+- A product is shown by the first column that isn't a trait or a handling column, along with any
+  named id, sku, product, item, name or title. A row in which these are all blank is refused, even
+  if only its handling is left. If that first column has some other heading, and only yes, no or
+  blanks, it's also listed as ignored, since it may be a trait.
+- The handling columns are `handling status`, `handling instruction` and `handling reason`. They're
+  matched as other headings are, and aren't listed as ignored. A list with one twice is refused.
+- If a box has a handling column's name, that column is the box's, and the other two are as usual.
+  `--csv` is then refused, whether or not the list has the column.
+- `--csv` keeps the rows' order, and leaves out empty rows. It keeps the list's separator and any
+  byte-order mark, and the exact text of every heading, and of every cell that it doesn't fill.
+  Every row ends as the header did, or in LF if that had no ending.
+- `--csv` quotes a cell just when it holds the separator, a `"`, a CR or an LF.
+- `--csv` writes a control character or a direction mark as it is, even in an instruction or a
+  reason, where the report shows U+FFFD.
+- A refusal prints no rows, and `--csv` without a list exits with 2.
+- Changed products share a heading if their old instructions are the same and so are their new ones,
+  whatever their traits. It has the first one's spellings, with single spaces. Headings come in the
+  order of their first products, and products in the list's order.
+- If the list has a `handling instruction` column, the totals end with the count of changes, even
+  if it's 0. A changed product is still in its usual section and count.
