@@ -2,6 +2,7 @@
 // one column that lists them.
 import csv
 import unicode
+import ./handling { HandlingColumn }
 import ./inch_marks { quote_cells }
 import ./spelling { key_of, single_spaced }
 import ./traits { Membership }
@@ -78,7 +79,12 @@ fn next_row(edit reader: csv.Reader) -> List<Text>? {
 }
 
 // Which columns hold what.
-type Layout { headings: List<Text>, name_columns: List<Int>, traits: TraitColumns }
+type Layout {
+  headings: List<Text>,
+  name_columns: List<Int>,
+  traits: TraitColumns,
+  handling: List<HandlingColumn?>,  // for each column
+}
 
 // The columns and the keys are in the order of the drawing's traits.
 type TraitColumns = one_each(List<Int>) | one_list(column: Int, DrawnTraits)
@@ -108,10 +114,28 @@ fn is_name_heading(heading: Str) -> Bool { name_headings.has(key_of(heading)) }
 
 fn layout_of(headings: [Text], trait_names: [Text], line: Int) -> Layout {
   traits = find_trait_columns(headings, trait_names, line)
-  others = all_columns(headings).filter(column => not traits.has(column))
+  handling = find_handling_columns(headings, traits, line)
+  others =
+    all_columns(headings).filter(column => not traits.has(column) and handling[column] is none)
   first = others.first() else fail BadList { line, message: "there's no column of product names" }
   name_columns = others.filter(column => column == first or is_name_heading(headings[column]))
-  Layout { headings, name_columns, traits }
+  Layout { headings, name_columns, traits, handling }
+}
+
+// A column that has a box's name is that box's, whatever the name.
+fn find_handling_columns(
+  headings: [Text],
+  traits: TraitColumns,
+  line: Int,
+) -> List<HandlingColumn?> {
+  var handling = List<HandlingColumn?>.filled(headings.size, none)
+  for each in HandlingColumn.all {
+    if find_column(headings, each.heading, line) is some(column) and not traits.has(column) {
+      handling[column] = each
+    }
+  }
+
+  handling
 }
 
 fn find_trait_columns(headings: [Text], trait_names: [Text], line: Int) -> TraitColumns {
@@ -143,10 +167,11 @@ fn find_column(headings: [Text], name: Str, line: Int) -> Int? {
   matches.first()
 }
 
-// Returns the headings of the columns that aren't a box's, and aren't one of `name_columns`.
+// Returns the headings of the columns that hold no trait or handling, and aren't in `name_columns`.
 fn Layout.headings_besides(self, name_columns: [Int]) -> List<Text> {
   all_columns(@headings)
     .filter(column => not name_columns.has(column) and not @traits.has(column))
+    .filter(column => @handling[column] is none)
     .map(column => if @headings[column].is_empty() {
       "column {column + 1}"
     } else {

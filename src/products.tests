@@ -107,3 +107,25 @@ test "a misplaced quote in the header is named as the mistake, whatever the sepa
   header = `sku, "name",Fragile,Imported`.replace(",", each(",", ";", "\t", "|"))
   expect mistake_in(header) == "1: an unquoted cell contains a quote"
 }
+
+test "a handling column never names a product, and isn't ignored" {
+  heading = each("handling status", " Handling  INSTRUCTION", "\"handling\nrea\u{200b}son\"")
+  list = read_list("{heading},code,traits,price\nShip,A,,1")
+  expect list.products[0].name == "A" and list.unused_columns == ["price"]
+  expect mistake_in("{heading},traits") == "1: there's no column of product names"
+  expect mistake_in("{heading},code,traits\nShip,,").ends_with("this product has no name")
+}
+
+test "a list can't have a handling column twice" {
+  heading = each(HandlingColumn.all).heading
+  expect mistake_in("sku,traits,{heading},{heading.upper_ascii()}\nA,,Lift,Ship")
+    == "1: more than one column is named {heading}"
+}
+
+test "a box with a handling column's name keeps that column, and no other" {
+  text = "handling reason,sku,handling status\nnone,A,yes"
+  list = read(text, ["Handling status"])
+  expect list.products == [Product { line: 2, name: "A", membership: [true] }]
+  expect list.unused_columns.is_empty()
+  expect read("sku,traits,handling status", ["Handling status"]) fails BadList { line: 1, .. }
+}
