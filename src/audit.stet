@@ -1,7 +1,8 @@
 // Applies a drawing's rules to a list of products.
 import ./drawings { Region }
-import ./policy { Verdict, is_right }
+import ./policy { Rule, Verdict, is_right }
 import ./products { Product }
+import ./traits { Membership }
 
 pub data Outcome { product: Product, verdict: Verdict }
 
@@ -47,15 +48,8 @@ pub fn Audit.new(regions: [Region], products: [Product]) -> Audit {
     // This keeps the proof that every product is counted once short.
     invariant is_permutation(audit.products(), products[..index])
 
-    verdict: Verdict = if product.undrawn_traits.is_empty()
-        and rules.get(product.membership) is some(rule) {
-      rule.verdict
-    } else {
-      :uncovered
-    }
-
-    outcome = Outcome { product, verdict }
-    match verdict {
+    outcome = outcome_of(product, rules)
+    match outcome.verdict {
       :assigned(_) => audit.assigned.push(outcome)
       :conflicted => audit.conflicted.push(outcome)
       :uncovered => audit.uncovered.push(outcome)
@@ -63,4 +57,18 @@ pub fn Audit.new(regions: [Region], products: [Product]) -> Audit {
   }
 
   audit
+}
+
+// Returns the same outcomes as an Audit has, in the list's order.
+pub fn outcomes_in_order(regions: [Region], products: [Product]) -> List<Outcome> {
+  rules = policy.rules_of(regions)
+  products.map(product => outcome_of(product, rules))
+}
+
+fn outcome_of(product: Product, rules: Map<Membership, Rule>) -> Outcome {
+  if product.undrawn_traits.is_empty() and rules.get(product.membership) is some(rule) {
+    Outcome { product, verdict: rule.verdict }
+  } else {
+    Outcome { product, verdict: :uncovered }
+  }
 }

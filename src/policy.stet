@@ -5,6 +5,11 @@ import ./traits { Membership }
 
 pub type Verdict = assigned(Text) | conflicted | uncovered
 
+// Returns "" for a product that isn't assigned.
+pub fn Verdict.instruction(self) -> Text {
+  if self is :assigned(instruction) { instruction } else { "" }
+}
+
 // What each verdict means. No two of these can hold at once.
 pub spec fn is_right(verdict: Verdict, regions: [Region], membership: Membership) -> Bool {
   match verdict {

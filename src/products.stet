@@ -12,9 +12,14 @@ pub data Product {
   name: Text,
   membership: Membership,
   undrawn_traits: List<Text> = [],  // those it's listed with that the drawing has no box for
+  old_instruction: Text = "",       // its cell under `handling instruction`
 }
 
-pub data ProductList { products: List<Product>, unused_columns: List<Text> }
+pub data ProductList {
+  products: List<Product>,
+  unused_columns: List<Text>,
+  has_old_instructions: Bool = false,  // whether it has that column, however empty
+}
 
 pub data BadList { line: Int, message: Text }
 
@@ -39,7 +44,11 @@ pub fn read(text: Str, trait_names: [Text]) -> ProductList {
     layout.name_columns[..]
   }
 
-  ProductList { products, unused_columns: layout.headings_besides(names) }
+  ProductList {
+    products,
+    unused_columns: layout.headings_besides(names),
+    has_old_instructions: layout.instruction_column is not none,
+  }
 }
 
 const separators: List<csv.Separator> = [',', ';', '\t', '|']
@@ -84,6 +93,7 @@ type Layout {
   name_columns: List<Int>,
   traits: TraitColumns,
   handling: List<HandlingColumn?>,  // for each column
+  instruction_column: Int?,
 }
 
 // The columns and the keys are in the order of the drawing's traits.
@@ -119,7 +129,13 @@ fn layout_of(headings: [Text], trait_names: [Text], line: Int) -> Layout {
     all_columns(headings).filter(column => not traits.has(column) and handling[column] is none)
   first = others.first() else fail BadList { line, message: "there's no column of product names" }
   name_columns = others.filter(column => column == first or is_name_heading(headings[column]))
-  Layout { headings, name_columns, traits, handling }
+  Layout {
+    headings,
+    name_columns,
+    traits,
+    handling,
+    instruction_column: handling.find(:instruction),
+  }
 }
 
 // A column that has a box's name is that box's, whatever the name.
@@ -187,10 +203,11 @@ fn Layout.product(self, cells: [Text], line: Int) -> Product {
   name = @name_columns.map(column => cells[column]).filter(cell => not cell.is_empty()).join(" ")
   if name.is_empty() { fail BadList { line, message: "this product has no name" } }
 
+  old_instruction: Text = if @instruction_column is some(column) { cells[column] } else { "" }
   match @traits {
     :one_each(columns) => {
       membership = columns.map(column => has_trait(@headings[column], cells[column], line))
-      Product { line, name, membership }
+      Product { line, name, membership, old_instruction }
     }
     :one_list(column, drawn) => {
       listed = drawn.listed_in(cells[column], line)
@@ -199,6 +216,7 @@ fn Layout.product(self, cells: [Text], line: Int) -> Product {
         name,
         membership: drawn.keys.map(key => listed.has(key)),
         undrawn_traits: listed.filter((key, _) => not drawn.keys.has(key)).values(),
+        old_instruction,
       }
     }
   }

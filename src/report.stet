@@ -1,10 +1,10 @@
 // Writes what was found, as sections with blank lines between them.
 import printf
-import ./audit { Audit, Outcome, has_no_place }
+import ./audit { Audit, Outcome, has_no_place, outcomes_in_order }
 import ./drawings { Drawing, Region }
 import ./policy { has_contradiction }
 import ./products { Product, ProductList }
-import ./spelling { key_of }
+import ./spelling { key_of, single_spaced }
 import ./traits { Membership }
 import ./wording { condition, listed }
 
@@ -22,11 +22,13 @@ data ProductSections {
   assigned: List<Entry>,
   conflicted: List<Entry>,
   uncovered: List<Entry>,
+  changed: List<Entry>,
   unused_columns: List<Text>,
   totals: Totals,
 }
 
-data Totals { products: Int, assigned: Int, conflicted: Int, uncovered: Int }
+// `changed` is none if the list has no column of old instructions.
+data Totals { products: Int, assigned: Int, conflicted: Int, uncovered: Int, changed: Int? }
 
 spec fn typed_regions(drawing: Drawing, membership: Membership) -> [Region] {
   alike = drawing.regions.filter(region => region.membership == membership)
@@ -139,16 +141,24 @@ fn ProductSections.new(drawing: Drawing, list: ProductList) -> ProductSections {
 
   Audit { assigned, conflicted, uncovered } = Audit(drawing.regions, list.products)
   proof permutation_map(audit.products(), list.products, label)
+  changed: List<Outcome> = if list.has_old_instructions {
+    outcomes_in_order(drawing.regions, list.products).filter(has_changed)
+  } else {
+    []
+  }
+
   ProductSections {
     assigned: product_entries(drawing, assigned),
     conflicted: product_entries(drawing, conflicted),
     uncovered: product_entries(drawing, uncovered),
+    changed: change_entries(changed),
     unused_columns: list.unused_columns,
     totals: Totals {
       products: list.products.size,
       assigned: assigned.size,
       conflicted: conflicted.size,
       uncovered: uncovered.size,
+      changed: if list.has_old_instructions { changed.size } else { none },
     },
   }
 }
@@ -223,6 +233,32 @@ spec fn has_same_traits(one: Product, other: Product) -> Bool {
   one.membership == other.membership and undrawn_keys(one) == undrawn_keys(other)
 }
 
+fn has_changed(outcome: Outcome) -> Bool {
+  (before, after) = change_keys(outcome)
+  before != after
+}
+
+fn change_keys(outcome: Outcome) -> (Text, Text) {
+  (key_of(outcome.product.old_instruction), key_of(outcome.verdict.instruction()))
+}
+
+// Products with the same old and new instructions share a heading, whatever their traits.
+fn change_entries(changed: [Outcome]) -> List<Entry> {
+  changed.group_by(change_keys).map((_, alike) => Entry {
+    heading: describe_change(alike[0]),
+    details: alike.map(each => label(each.product)),
+  })
+}
+
+fn describe_change(outcome: Outcome) -> Text {
+  "from {quoted(outcome.product.old_instruction)} to {quoted(outcome.verdict.instruction())}"
+}
+
+fn quoted(instruction: Str) -> Text {
+  words = single_spaced(instruction)
+  if words.is_empty() { "nothing" } else { "\"{words}\"" }
+}
+
 fn label(product: Product) -> Text { "{product.name} (line {product.line})" }
 
 fn explain(drawing: Drawing, outcome: Outcome) -> Text {
@@ -250,6 +286,7 @@ pub fn Report.text(self) -> Text {
   add_section(edit text, "Assigned products", sections.assigned)
   add_section(edit text, "Conflicted products", sections.conflicted)
   add_section(edit text, "Uncovered products", sections.uncovered)
+  add_section(edit text, "Changed products", sections.changed)
   ignored = sections.unused_columns.map(heading => Entry { heading, details: [] })
   add_section(edit text, "Columns that were ignored, since no box has their name", ignored)
   start_paragraph(edit text, sections.totals.describe())
@@ -262,7 +299,8 @@ fn Totals.describe(self) -> Text {
     "{@conflicted.with_commas()} conflicted",
     "{@uncovered.with_commas()} uncovered",
   ].join(", ")
-  "{@products.with_noun("product", "products")}: {counts}"
+  changes = @changed.map(count => " ({count.with_commas()} changed)") else ""
+  "{@products.with_noun("product", "products")}: {counts}{changes}"
 }
 
 // A section with nothing in it is left out.
