@@ -3,9 +3,8 @@
 // csv.repair nearly does this, but the only blanks that it knows are spaces and tabs. After a
 // no-break space, it would take "Mug, blue" for two cells with a quote in each.
 import csv
+import ./sheets { byte_order_mark }
 import ./spelling { looks_blank }
-
-const byte_order_mark = "\u{feff}"
 
 // Puts quotes around each such cell, as csv.Reader expects. Every other cell is left as it is, to
 // be read or refused, and the lines keep their numbers.

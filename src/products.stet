@@ -4,6 +4,7 @@ import csv
 import unicode
 import ./handling { HandlingColumn }
 import ./inch_marks { quote_cells }
+import ./sheets { Format, Sheet }
 import ./spelling { key_of, single_spaced }
 import ./traits { Membership }
 
@@ -19,21 +20,29 @@ pub data ProductList {
   products: List<Product>,
   unused_columns: List<Text>,
   has_old_instructions: Bool = false,  // whether it has that column, however empty
+  sheet: Sheet? = none,
 }
 
 pub data BadList { line: Int, message: Text }
 
-pub fn read(text: Str, trait_names: [Text]) -> ProductList {
+// Only keeps the sheet if it's asked to, since a list may have many cells that no rule reads.
+pub fn read(text: Str, trait_names: [Text], keeps_sheet: Bool = false) -> ProductList {
   separator = separator_of(text, trait_names)
   quoted = quote_cells(text, separator)
   var reader = csv.reader(quoted, separator)
   layout = read_header(edit reader, trait_names)
+  var sheet = Sheet {
+    format: Format(quoted, separator, reader),
+    headings: reader.row,
+    handling: layout.handling,
+  }
 
   // The first column is taken for the name whatever its heading, but may be a trait with no box.
   first = layout.name_columns[0]
   var products = List<Product>(), could_be_trait = not is_name_heading(layout.headings[first])
   while next_row(edit reader) is some(cells) {
     products.push(layout.product(cells, reader.line))
+    if keeps_sheet { sheet.rows.push(reader.row) }
     could_be_trait = could_be_trait
       and (cells[first].is_empty() or yes_or_no(cells[first].lower_ascii()) is not none)
   }
@@ -48,6 +57,7 @@ pub fn read(text: Str, trait_names: [Text]) -> ProductList {
     products,
     unused_columns: layout.headings_besides(names),
     has_old_instructions: layout.instruction_column is not none,
+    sheet: if keeps_sheet { sheet } else { none },
   }
 }
 

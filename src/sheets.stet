@@ -1,0 +1,47 @@
+// A product list as it was typed, to be written back.
+import csv
+import ./handling { HandlingColumn }
+
+pub const byte_order_mark = "\u{feff}"
+
+pub data Format { separator: csv.Separator, has_byte_order_mark: Bool, line_ending: csv.LineEnding }
+
+// There's a row for each product. The headings and the cells have their surrounding blanks.
+pub data Sheet {
+  format: Format,
+  headings: List<Text>,
+  handling: List<HandlingColumn?>,  // for each column
+  rows: List<List<Text>> = [],
+}
+
+// `header` must have just read the header of `text`.
+pub fn Format.new(text: Str, separator: csv.Separator, header: csv.Reader) -> Format {
+  last_line = header.line + header.row.sum(heading => heading.count("\n"))
+  ending = text.split('\n').get(last_line - 1) else panic("the header is in the text")
+  Format {
+    separator,
+    has_byte_order_mark: text.starts_with(byte_order_mark),
+    line_ending: if ending.ends_with("\r") { :crlf } else { :lf },
+  }
+}
+
+pub fn Sheet.text(self) -> Text {
+  var text: Text = if @format.has_byte_order_mark { byte_order_mark } else { "" }
+  @format.add_row(edit text, @headings)
+  for row in @rows { @format.add_row(edit text, row) }
+  text
+}
+
+// csv.Writer nearly does this, but it also quotes a cell that starts with a byte-order mark.
+fn Format.add_row(self, edit text: Text, cells: [Text]) {
+  for column, cell in cells {
+    if column > 0 { text.push(@separator) }
+    if cell.bytes.any(byte => byte == @separator or byte is '"' | '\r' | '\n') {
+      text.add("\"{cell.replace(`"`, `""`)}\"")
+    } else {
+      text.add(cell)
+    }
+  }
+
+  text.add(@line_ending.text())
+}
