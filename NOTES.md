@@ -73,8 +73,8 @@ None.
   byte-order mark, and the exact text of every heading, and of every cell that it doesn't fill.
   Every row ends as the header did, or in LF if that had no ending.
 - `--csv` quotes a cell just when it holds the separator, a `"`, a CR or an LF.
-- `--csv` writes a control character or a direction mark as it is, even in an instruction or a
-  reason, where the report shows U+FFFD.
+- `--csv` leaves a control character in a product's own cell. In a reason it's U+FFFD, as in the
+  report's heading.
 - A refusal prints no rows, and `--csv` without a list exits with 2.
 - Changed products share a heading if their old instructions are the same and so are their new ones,
   whatever their traits. It has the first one's spellings, with single spaces. Headings come in the

@@ -1,10 +1,11 @@
-// The command: reads the files that it's given, and prints a report on them.
+// The command: reads the files that it's given, and prints a report on them or the filled list.
 import cli
 import io
 import system
 import ./drawings { Drawing }
+import ./handling { is_handling_heading }
 import ./products { ProductList }
-import ./report { Report }
+import ./report { Report, handlings_of }
 
 // Reads a drawing of overlapping boxes, writes its rules in plain words, and applies them to
 // products.
@@ -12,9 +13,10 @@ import ./report { Report }
 // Name each box in its top edge, as in +-- Fragile --+, and type an instruction in each region.
 // Exits with 1 if there's a contradiction or an uncovered product, and 2 if a file is refused.
 data Options {
-  drawing: cli.File,    // a text file of boxes
+  csv: Bool,  // print the list with its handling filled in, and a summary on standard error
+  drawing: cli.File,  // a text file of boxes
   products: cli.File?,  // a CSV file with a yes-or-no column for each box, or a traits column
-}
+} where not csv or products is not none, "--csv needs a list of products"
 
 Options is cli.Cli { drawing as "DRAWING", products as "PRODUCTS" }
 
@@ -37,36 +39,61 @@ fn read_drawing(file: cli.File) -> Drawing {
   }
 }
 
-fn read_products(file: cli.File, drawing: Drawing) -> ProductList {
+// A box's column can't be filled in, and a second column with its name couldn't be read back.
+fn check_no_handling_box(file: cli.File, drawing: Drawing) {
+  name = drawing.trait_names.first_where(is_handling_heading) else return
+  fail Refusal {
+    message: "{file.path()}: --csv writes a column named {name}, so give that box another name",
+  }
+}
+
+fn read_products(file: cli.File, drawing: Drawing, keeps_sheet: Bool) -> ProductList {
   text = read_text(file)
-  products.read(text, drawing.trait_names) catch mistake {
+  products.read(text, drawing.trait_names, keeps_sheet) catch mistake {
     fail Refusal { message: "{file.path()}: line {mistake.line}: {mistake.message}" }
   }
 }
 
-fn make_report(options: Options) -> Report {
+// `filled_list` is what --csv prints in place of the report.
+data Findings { report: Report, filled_list: Text? }
+
+fn Findings.text(self) -> Text { @filled_list else @report.text() }
+
+fn fill_in(list: ProductList, drawing: Drawing) -> Text? {
+  list.sheet.map(sheet => sheet.filled(handlings_of(drawing, list.products)).text())
+}
+
+fn make_report(options: Options) -> Findings {
   // If a list is given, the report is about it.
   claim if succeeds {
     any read_drawing returned drawn {
       if options.products is not none {
-        any read_products returned list { result == Report(drawn, list) }
+        any read_products returned list {
+          result.report == Report(drawn, list) and result.filled_list == fill_in(list, drawn)
+        }
       } else {
-        result == Report(drawn, none)
+        result.report == Report(drawn, none) and result.filled_list is none
       }
     }
   }
 
   drawing = read_drawing(options.drawing)
-  Report(drawing, options.products.map(file => read_products(file, drawing)))
+  if options.csv { check_no_handling_box(options.drawing, drawing) }
+  list = options.products.map(file => read_products(file, drawing, keeps_sheet: options.csv))
+  Findings {
+    report: Report(drawing, list),
+    filled_list: if list is some(given) { fill_in(given, drawing) } else { none },
+  }
 }
 
 fn main() -> u8 {
   // It never says that all is well without a report, unless cli answers, as it does for --help.
   claim result != 0 or make_report returned _ or cli.report called
 
-  // Unless output was lost, the report is printed, and the exit code says if it needs attention.
+  // Unless output was lost, the report or the list is printed, and the exit code says if the
+  // report needs attention.
   claim every make_report(_) returned made {
-    result == 3 or result == if made.needs_attention() { 1 } else { 0 }
+    result == 3 or result == if made.report.needs_attention() { 1 } else { 0 }
   }
 
   claim every make_report(_) returned made { result == 3 or io.printed() == made.text().bytes }
@@ -80,5 +107,6 @@ fn main() -> u8 {
     return io.report(3, "boxrules: the output is incomplete: {e}")
   }
 
-  if findings.needs_attention() { 1 } else { 0 }
+  if options.csv { io.print_error(findings.report.summary().trim_suffix("\n")) }
+  if findings.report.needs_attention() { 1 } else { 0 }
 }

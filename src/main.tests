@@ -1,13 +1,13 @@
 // These tests run the real main on a simulated machine.
 import server/scenarios { CommandResult, run_command, start_command, write_file }
 
-const handling: [u8] = embed "../examples/handling.txt"
+const handling_drawing: [u8] = embed "../examples/handling.txt"
 const contradiction: [u8] = embed "../examples/contradiction.txt"
 const product_list: [u8] = embed "../examples/products.csv"
 
 fn with_examples(scene: fn()) {
   scenarios.run(main, autostart: false, () => {
-    write_file("handling.txt", handling)
+    write_file("handling.txt", handling_drawing)
     write_file("contradiction.txt", contradiction)
     write_file("products.csv", product_list)
     scene()

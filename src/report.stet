@@ -2,6 +2,7 @@
 import printf
 import ./audit { Audit, Outcome, has_no_place, outcomes_in_order }
 import ./drawings { Drawing, Region }
+import ./handling { Handling }
 import ./policy { has_contradiction }
 import ./products { Product, ProductList }
 import ./spelling { key_of, single_spaced }
@@ -276,6 +277,27 @@ fn explain(drawing: Drawing, outcome: Outcome) -> Text {
   "{condition(drawing.trait_names + undrawn, membership + undrawn.map(_ => true))}: {reason}"
 }
 
+// Returns what each product's handling columns should hold, in the list's order.
+pub fn handlings_of(drawing: Drawing, products: [Product]) -> List<Handling> {
+  // As in the report, the first product with some traits decides how they're spelled and ordered.
+  var by_traits = Map<(Membership, List<Text>), Handling>(), handlings = List<Handling>()
+  for outcome in outcomes_in_order(drawing.regions, products) {
+    traits = (outcome.product.membership, undrawn_keys(outcome.product))
+    handlings.push(by_traits.get_or_insert_by(traits, () => handling_of(drawing, outcome)))
+  }
+
+  handlings
+}
+
+fn handling_of(drawing: Drawing, outcome: Outcome) -> Handling {
+  reason = printf.replace_control_chars(explain(drawing, outcome))
+  match outcome.verdict {
+    :assigned(instruction) => Handling { status: "assigned", instruction }
+    :conflicted => Handling { status: "conflicted", reason }
+    :uncovered => Handling { status: "uncovered", reason }
+  }
+}
+
 pub fn Report.text(self) -> Text {
   var text = ""
   add_section(edit text, "Rules", @rules)
@@ -286,11 +308,23 @@ pub fn Report.text(self) -> Text {
   add_section(edit text, "Assigned products", sections.assigned)
   add_section(edit text, "Conflicted products", sections.conflicted)
   add_section(edit text, "Uncovered products", sections.uncovered)
-  add_section(edit text, "Changed products", sections.changed)
-  ignored = sections.unused_columns.map(heading => Entry { heading, details: [] })
-  add_section(edit text, "Columns that were ignored, since no box has their name", ignored)
-  start_paragraph(edit text, sections.totals.describe())
+  sections.add_ending(edit text)
   text
+}
+
+// The parts of the report that a list's handling columns can't show.
+pub fn Report.summary(self) -> Text {
+  var text = ""
+  add_section(edit text, "Contradictions", @contradictions)
+  if @products is some(sections) { sections.add_ending(edit text) }
+  text
+}
+
+fn ProductSections.add_ending(self, edit text: Text) {
+  add_section(edit text, "Changed products", @changed)
+  ignored = @unused_columns.map(heading => Entry { heading, details: [] })
+  add_section(edit text, "Columns that were ignored, since no box has their name", ignored)
+  start_paragraph(edit text, @totals.describe())
 }
 
 fn Totals.describe(self) -> Text {

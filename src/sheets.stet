@@ -1,6 +1,6 @@
 // A product list as it was typed, to be written back.
 import csv
-import ./handling { HandlingColumn }
+import ./handling { Handling, HandlingColumn }
 
 pub const byte_order_mark = "\u{feff}"
 
@@ -23,6 +23,26 @@ pub fn Format.new(text: Str, separator: csv.Separator, header: csv.Reader) -> Fo
     has_byte_order_mark: text.starts_with(byte_order_mark),
     line_ending: if ending.ends_with("\r") { :crlf } else { :lf },
   }
+}
+
+// Refills the handling columns where they stand, and adds the missing ones at the right.
+pub fn Sheet.filled(self, handlings: [Handling]) -> Sheet {
+  require handlings.size == @rows.size
+
+  missing = HandlingColumn.all.filter(column => not @handling.has(column))
+  handling = @handling + missing.map(column => some(column))
+  Sheet {
+    format: @format,
+    headings: @headings + missing.map(column => "{column.heading}"),
+    handling,
+    rows: List.filled_by(@rows.size, row => filled_row(@rows[row], handling, handlings[row])),
+  }
+}
+
+fn filled_row(cells: [Text], columns: [HandlingColumn?], handling: Handling) -> List<Text> {
+  List.filled_by(columns.size, at => {
+    if columns[at] is some(column) { copy handling.cell(column) } else { cells[at] }
+  })
 }
 
 pub fn Sheet.text(self) -> Text {
