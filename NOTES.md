@@ -53,7 +53,8 @@ None.
 - A combination that's drawn but has no instruction is listed under "Blank regions". That alone
   doesn't change the exit code.
 - A list's cells may be separated by commas, semicolons, tabs or bars. Empty rows are skipped, and
-  lines end in LF or CR LF.
+  lines end in LF or CR LF. If a header makes sense with two separators, the one that gives it more
+  handling columns is taken.
 - A cell that starts with `"` is quoted, and has to end at its closing quote. If blanks of any kind
   or invisible characters come before that first `"`, the list is refused.
 - Yes and no may also be y/n, true/false or 1/0. A blank is refused, since it may mean "not checked".

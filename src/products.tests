@@ -129,3 +129,10 @@ test "a box with a handling column's name keeps that column, and no other" {
   expect list.unused_columns.is_empty()
   expect read("sku,traits,handling status", ["Handling status"]) fails BadList { line: 1, .. }
 }
+
+test "the handling columns settle a header that two separators make sense of" {
+  text = "sku,traits,a;traits;b;c;d,handling instruction\nA,Fragile,;;;;,Wrap\n"
+  expect csv.guess_separator(text) == ';'
+  expect read_list(text).products
+    == [Product { line: 2, name: "A", membership: [true, false], old_instruction: "Wrap" }]
+}
