@@ -8,6 +8,12 @@ import ./sketches { Drawn, DrawnRegion, Name, Sketch, name_set }
 type Pick { name: Item, region: u8, extra: Name? }
 type Item = mug | sofa
 
+fn Pick.traits(self, drawn: Drawn) -> List<Text> {
+  var traits = drawn.regions[@region % drawn.regions.size].names
+  if @extra is some(name) { traits.push(name.text) }
+  traits
+}
+
 data Listed { label: Text, traits: List<Text> }
 
 type Kind = assigned | conflicted | uncovered
@@ -126,8 +132,7 @@ test "the report and the exit code are those of a model" (sketch: Sketch, picks:
   drawn = sketch.without_wide_gaps().draw(:roomy)
   var list = "name,traits\n", products = List<Listed>()
   for index, pick in picks {
-    var traits = drawn.regions[pick.region % drawn.regions.size].names
-    if pick.extra is some(name) { traits.push(name.text) }
+    traits = pick.traits(drawn)
     list.add("{pick.name.name},{traits.join("; ")}\n")
     products.push(Listed { label: "{pick.name.name} (line {index + 2})", traits })
   }
@@ -139,5 +144,39 @@ test "the report and the exit code are those of a model" (sketch: Sketch, picks:
     if drawn.has_false_side and alone.exit_code == 2 { return }
     expect alone == expected_run(drawn, none)
     expect run_command("drawing.txt list.csv") == expected_run(drawn, products)
+  })
+}
+
+// No name or instruction in a sketch has a tab or a quote.
+fn handling_cells(drawn: Drawn, traits: [Text]) -> Text {
+  match kind_of(drawn, traits) {
+    :assigned => "assigned\t{reason(drawn, traits)}\t"
+    other => "{other.name}\t\t{condition(drawn, traits)}: {reason(drawn, traits)}"
+  }
+}
+
+test "--csv gives the model's verdicts and exit code, whatever the old instructions" (
+  sketch: Sketch,
+  picks: List<(Pick, u8)>,
+) with scenarios {
+  drawn = sketch.without_wide_gaps().draw(:roomy)
+  header = "name\ttraits\thandling status\thandling instruction\thandling reason\n"
+  var list: Text = header, stdout: Text = header, products = List<Listed>()
+  for (pick, old_region) in picks {
+    traits = pick.traits(drawn)
+    start = "{pick.name.name}\t{traits.join("; ")}"
+    list.add(
+      "{start}\t{handling_cells(drawn, drawn.regions[old_region % drawn.regions.size].names)}\n"
+    )
+    stdout.add("{start}\t{handling_cells(drawn, traits)}\n")
+    products.push(Listed { label: pick.name.name, traits })
+  }
+
+  scenarios.run(main.main, autostart: false, () => {
+    write_file("drawing.txt", drawn.text)
+    write_file("list.csv", list)
+    if drawn.has_false_side and run_command("drawing.txt").exit_code == 2 { return }
+    run = run_command("--csv drawing.txt list.csv")
+    expect run.stdout == stdout and run.exit_code == expected_run(drawn, products).exit_code
   })
 }

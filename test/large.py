@@ -1,5 +1,7 @@
 #!/usr/bin/env python3
 """Runs the built program on 120 boxes woven into a lattice, and 200,000 products."""
+import csv
+import io
 import os
 import subprocess
 
@@ -48,11 +50,14 @@ with open("products.csv", "w") as products:
         products.write(f"P{number},{traits}\n")
         expected.append((f"P{number}", outcome))
 
-run = subprocess.run(
-    [os.environ["PROGRAM"], "drawing.txt", "products.csv"], capture_output=True, text=True
-)
-assert run.returncode == 1, run.stderr
 
+def boxrules(*arguments):
+    run = subprocess.run([os.environ["PROGRAM"], *arguments], capture_output=True, text=True)
+    assert run.returncode == 1, run.stderr
+    return run
+
+
+run = boxrules("drawing.txt", "products.csv")
 reported = []
 for line in run.stdout.splitlines():
     if line.startswith("    P"):
@@ -62,3 +67,22 @@ for line in run.stdout.splitlines():
 
 assert sorted(reported) == sorted(expected)
 assert run.stdout.endswith("products: 50,000 assigned, 50,000 conflicted, 100,000 uncovered\n")
+
+filled = boxrules("--csv", "drawing.txt", "products.csv").stdout
+rows = csv.DictReader(io.StringIO(filled))
+assert expected == [
+    (row["sku"], row["handling instruction"] or row["handling reason"].split(": ")[1])
+    for row in rows
+]
+
+with open("filled.csv", "w") as products:
+    products.write(filled)
+again = boxrules("--csv", "drawing.txt", "filled.csv")
+assert again.stdout == filled and again.stderr.endswith("uncovered (0 changed)\n")
+
+# Every product has a different old instruction, so each gets a heading of its own.
+with open("products.csv") as products, open("stale.csv", "w") as stale:
+    stale.write(next(products).replace("\n", ",handling instruction\n"))
+    stale.writelines(f"{line.strip()},old {number}\n" for number, line in enumerate(products))
+changes = boxrules("--csv", "drawing.txt", "stale.csv").stderr
+assert changes.count('\n  from "old ') == PRODUCTS and changes.endswith("(200,000 changed)\n")

@@ -37,6 +37,10 @@ diff expected out
 if [ -c /dev/full ]; then
   expect_exit 3 sh -c '"$PROGRAM" drawing.txt > /dev/full'
   expect_text err 'the output is incomplete'
+
+  printf 'sku,traits\nA,\n' > list.csv
+  expect_exit 3 sh -c '"$PROGRAM" --csv drawing.txt list.csv > /dev/full'
+  expect_text err 'the output is incomplete'
 fi
 
 expect_exit 2 "$PROGRAM"
