@@ -42,11 +42,20 @@ pub fn Audit.new(regions: [Region], products: [Product]) -> Audit {
   claim every each in result.uncovered { each.verdict is :uncovered and is_deserved(each, regions) }
   claim (result.uncovered.size > 0) == any product in products { has_no_place(product, regions) }
 
+  // The report and --csv give each product the same verdict.
+  spec in_order = outcomes_in_order(regions, products)
+  claim result.assigned == in_order.filter(each => each.verdict is :assigned(_))
+    and result.conflicted == in_order.filter(each => each.verdict is :conflicted)
+    and result.uncovered == in_order.filter(each => each.verdict is :uncovered)
+
   rules = policy.rules_of(regions)
   var audit = Audit { assigned: [], conflicted: [], uncovered: [] }
   for index, product in products {
     // This keeps the proof that every product is counted once short.
     invariant is_permutation(audit.products(), products[..index])
+    invariant audit.assigned == in_order[..index].filter(each => each.verdict is :assigned(_))
+    invariant audit.conflicted == in_order[..index].filter(each => each.verdict is :conflicted)
+    invariant audit.uncovered == in_order[..index].filter(each => each.verdict is :uncovered)
 
     outcome = outcome_of(product, rules)
     match outcome.verdict {
@@ -61,6 +70,12 @@ pub fn Audit.new(regions: [Region], products: [Product]) -> Audit {
 
 // Returns the same outcomes as an Audit has, in the list's order.
 pub fn outcomes_in_order(regions: [Region], products: [Product]) -> List<Outcome> {
+  claim result.size == products.size and every index in 0..products.size {
+    result[index].product == products[index] and is_deserved(result[index], regions)
+  }
+
+  claim result == products.map(product => outcome_of(product, policy.rules_of(regions)))
+
   rules = policy.rules_of(regions)
   products.map(product => outcome_of(product, rules))
 }

@@ -77,6 +77,9 @@ fn make_report(options: Options) -> Findings {
     }
   }
 
+  // A list is printed just when --csv asks for it.
+  claim if succeeds { (result.filled_list is not none) == options.csv }
+
   drawing = read_drawing(options.drawing)
   if options.csv { check_no_handling_box(options.drawing, drawing) }
   list = options.products.map(file => read_products(file, drawing, keeps_sheet: options.csv))

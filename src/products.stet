@@ -27,6 +27,11 @@ pub data BadList { line: Int, message: Text }
 
 // Only keeps the sheet if it's asked to, since a list may have many cells that no rule reads.
 pub fn read(text: Str, trait_names: [Text], keeps_sheet: Bool = false) -> ProductList {
+  claim if succeeds {
+    (result.sheet is not none) == keeps_sheet
+      and if result.sheet is some(kept) { kept.rows.size == result.products.size }
+  }
+
   separator = separator_of(text, trait_names)
   quoted = quote_cells(text, separator)
   var reader = csv.reader(quoted, separator)

@@ -3,7 +3,7 @@ import printf
 import ./audit { Audit, Outcome, has_no_place, outcomes_in_order }
 import ./drawings { Drawing, Region }
 import ./handling { Handling }
-import ./policy { has_contradiction }
+import ./policy { Verdict, has_contradiction }
 import ./products { Product, ProductList }
 import ./spelling { key_of, single_spaced }
 import ./traits { Membership }
@@ -140,14 +140,17 @@ fn ProductSections.new(drawing: Drawing, list: ProductList) -> ProductSections {
     and result.totals.assigned + result.totals.conflicted + result.totals.uncovered
       == list.products.size
 
-  Audit { assigned, conflicted, uncovered } = Audit(drawing.regions, list.products)
-  proof permutation_map(audit.products(), list.products, label)
-  changed: List<Outcome> = if list.has_old_instructions {
-    outcomes_in_order(drawing.regions, list.products).filter(has_changed)
-  } else {
-    []
+  // The changes are all listed, and they're counted if the list has old instructions.
+  spec changes = changed_outcomes(drawing, list)
+  claim result.changed == change_entries(changes)
+  claim match result.totals.changed {
+    some(count) => list.has_old_instructions and count == changes.size
+    none => not list.has_old_instructions
   }
 
+  Audit { assigned, conflicted, uncovered } = Audit(drawing.regions, list.products)
+  proof permutation_map(audit.products(), list.products, label)
+  changed = changed_outcomes(drawing, list)
   ProductSections {
     assigned: product_entries(drawing, assigned),
     conflicted: product_entries(drawing, conflicted),
@@ -234,6 +237,21 @@ spec fn has_same_traits(one: Product, other: Product) -> Bool {
   one.membership == other.membership and undrawn_keys(one) == undrawn_keys(other)
 }
 
+fn changed_outcomes(drawing: Drawing, list: ProductList) -> List<Outcome> {
+  // A product has changed just when its old instruction isn't the one that --csv would write.
+  claim if list.has_old_instructions {
+    result == outcomes_in_order(drawing.regions, list.products).filter(each => match each.verdict {
+      :assigned(instruction) => key_of(each.product.old_instruction) != key_of(instruction)
+      else => key_of(each.product.old_instruction) != key_of("")
+    })
+  } else {
+    result.is_empty()
+  }
+
+  if not list.has_old_instructions { return [] }
+  outcomes_in_order(drawing.regions, list.products).filter(has_changed)
+}
+
 fn has_changed(outcome: Outcome) -> Bool {
   (before, after) = change_keys(outcome)
   before != after
@@ -245,6 +263,19 @@ fn change_keys(outcome: Outcome) -> (Text, Text) {
 
 // Products with the same old and new instructions share a heading, whatever their traits.
 fn change_entries(changed: [Outcome]) -> List<Entry> {
+  claim every outcome in changed {
+    any entry in result { entry.details.has(label(outcome.product)) }
+  }
+
+  claim every entry in result {
+    any first in changed {
+      entry.heading == describe_change(first)
+        and entry.details == changed
+          .filter(each => change_keys(each) == change_keys(first))
+          .map(each => label(each.product))
+    }
+  }
+
   changed.group_by(change_keys).map((_, alike) => Entry {
     heading: describe_change(alike[0]),
     details: alike.map(each => label(each.product)),
@@ -277,25 +308,56 @@ fn explain(drawing: Drawing, outcome: Outcome) -> Text {
   "{condition(drawing.trait_names + undrawn, membership + undrawn.map(_ => true))}: {reason}"
 }
 
+spec fn shows_verdict(handling: Handling, verdict: Verdict) -> Bool {
+  match verdict {
+    :assigned(instruction) => handling.status == "assigned"
+      and handling.instruction == instruction
+      and handling.reason == ""
+    :conflicted => handling.status == "conflicted" and handling.instruction == ""
+    :uncovered => handling.status == "uncovered" and handling.instruction == ""
+  }
+}
+
 // Returns what each product's handling columns should hold, in the list's order.
 pub fn handlings_of(drawing: Drawing, products: [Product]) -> List<Handling> {
-  // As in the report, the first product with some traits decides how they're spelled and ordered.
-  var by_traits = Map<(Membership, List<Text>), Handling>(), handlings = List<Handling>()
+  spec outcomes = outcomes_in_order(drawing.regions, products)
+  claim result.size == products.size
+    and every index in 0..products.size { shows_verdict(result[index], outcomes[index].verdict) }
+
+  // Whatever a product was given before, all that it can be given now is typed for its own traits.
+  claim every index in 0..products.size {
+    result[index].instruction == "" or any region in drawing.regions {
+      region.membership == products[index].membership
+        and region.instruction == result[index].instruction
+    }
+  }
+
+  var headings = Map<(Membership, List<Text>), Text>(), handlings = List<Handling>()
   for outcome in outcomes_in_order(drawing.regions, products) {
-    traits = (outcome.product.membership, undrawn_keys(outcome.product))
-    handlings.push(by_traits.get_or_insert_by(traits, () => handling_of(drawing, outcome)))
+    handlings.push(match outcome.verdict {
+      :assigned(instruction) => Handling { status: "assigned", instruction }
+      :conflicted => Handling {
+        status: "conflicted",
+        reason: heading_of(drawing, outcome, edit headings),
+      }
+      :uncovered => Handling {
+        status: "uncovered",
+        reason: heading_of(drawing, outcome, edit headings),
+      }
+    })
   }
 
   handlings
 }
 
-fn handling_of(drawing: Drawing, outcome: Outcome) -> Handling {
-  reason = printf.replace_control_chars(explain(drawing, outcome))
-  match outcome.verdict {
-    :assigned(instruction) => Handling { status: "assigned", instruction }
-    :conflicted => Handling { status: "conflicted", reason }
-    :uncovered => Handling { status: "uncovered", reason }
-  }
+// As in the report, the first product with some traits decides how they're spelled and ordered.
+fn heading_of(
+  drawing: Drawing,
+  outcome: Outcome,
+  edit earlier: Map<(Membership, List<Text>), Text>,
+) -> Text {
+  traits = (copy outcome.product.membership, undrawn_keys(outcome.product))
+  earlier.get_or_insert_by(traits, () => printf.replace_control_chars(explain(drawing, outcome)))
 }
 
 pub fn Report.text(self) -> Text {

@@ -29,6 +29,21 @@ pub fn Format.new(text: Str, separator: csv.Separator, header: csv.Reader) -> Fo
 pub fn Sheet.filled(self, handlings: [Handling]) -> Sheet {
   require handlings.size == @rows.size
 
+  // No heading is changed or moved, and all three handling columns are there.
+  claim result.format == @format and result.headings[..@headings.size] == @headings
+  claim result.handling[..@handling.size] == @handling
+  claim every column: HandlingColumn { result.handling.has(column) }
+
+  // Each row keeps its place and its own cells, and has nothing left of its old handling.
+  claim result.rows.size == @rows.size and every row in 0..@rows.size {
+    result.rows[row].size == result.handling.size and every at in 0..result.handling.size {
+      match result.handling[at] {
+        some(column) => result.rows[row][at] == handlings[row].cell(column)
+        none => result.rows[row][at] == @rows[row][at]
+      }
+    }
+  }
+
   missing = HandlingColumn.all.filter(column => not @handling.has(column))
   handling = @handling + missing.map(column => some(column))
   Sheet {
