@@ -49,7 +49,7 @@ Uncovered products
 ```
 
 It exits with 0 if all is well, 1 if there's a contradiction or an uncovered product, 2 if a file is
-refused, and 3 if the report couldn't be written.
+refused, and 3 if the output couldn't be written.
 
 ## The drawing
 - Draw rectangles with `+`, `-` and `|`, or with box-drawing characters, in a UTF-8 file. A crossing
@@ -80,6 +80,41 @@ either:
 
 A `"` is ordinary text in a cell that doesn't start with one, so `12" plate` needs no quotes.
 
+## Writing the handling back into the list
+
+    tmp/boxrules --csv examples/handling.txt examples/products.csv > tmp/filled.csv
+
+This prints the list in place of the report, with three columns added at the right:
+
+| Column | An assigned product | Any other |
+|-|-|-|
+| `handling status` | `assigned` | `conflicted` or `uncovered` |
+| `handling instruction` | its instruction | empty |
+| `handling reason` | empty | its heading in the report, which says why |
+
+If the list already has any of them, they're refilled where they stand. Your own cells keep their
+text. The contradictions, changed products, ignored columns and totals go to standard error, and the
+exit codes are the same. Send the output to a new file, since `>` empties its file before it's read.
+
+**Nothing is added to guard against spreadsheet formulas.** A cell or an instruction that starts
+with `=`, `+`, `-` or `@` is written as it is, and a spreadsheet that opens the file may run it.
+
+## Seeing what a redrawing changed
+Run the new drawing on a list that has a `handling instruction` column, with or without `--csv`. A
+product has changed if its cell differs from what `--csv` would put there, apart from case, spacing,
+line breaks and invisible characters. Changes don't affect the exit code.
+
+```
+Changed products
+  from "Bubble wrap" to "Double box"
+    H-101 Stoneware mug (line 2)
+    H-107 Wine glasses (line 8)
+  from "Ship as usual" to nothing
+    H-103 Cotton towel (line 4)
+...
+7 products: 4 assigned, 0 conflicted, 3 uncovered (3 changed)
+```
+
 ## Limits
 - Notes that are less than three columns apart are read straight across, as one.
 - A box drawn with other marks, such as `x` or `* * *`, is read as text.
@@ -89,6 +124,8 @@ A `"` is ordinary text in a cell that doesn't start with one, so `12" plate` nee
 - A `+` that could be a crossing or a corner may get a good drawing refused.
 - A cell that starts with `"` runs to the closing quote, even over several lines. If that quote is
   missing, an inch mark at the end of a later cell is taken for it, and can join the rows between.
+- If one heading has a whole header inside it, with another separator and all three handling
+  columns, the output of `--csv` may be read back with that separator.
 
 ## How far to trust it
 The proofs start from the boxes, instructions and products that have been read, and are about runs
@@ -117,6 +154,14 @@ says whether two names or instructions are the same, which is only tested.
 - Once both files are read, the exit code is 1 if there's a contradiction or an uncovered product,
   and 0 if there's neither, unless it's 3. That it's 3 just when output is lost is only tested.
 
+**Proved of `--csv` and the changes,** as far as cells and entries, before they're written as text:
+- There's one row for each product. Filling them keeps their order, the headings, and every cell
+  outside the handling columns.
+- A product's status and instruction are those of its verdict in the report. An instruction is one
+  that's typed for its traits, and a conflicted or uncovered product gets none.
+- If the list has old instructions, the products that are listed as changed, and counted, are just
+  those whose instruction differs. Each shares a heading with those that have the same change.
+
 **Only tested,** by examples, and by comparing generated inputs with models that know what was written:
 - Following the outlines and reading their names, in drawings that are whole, damaged or crowded.
 - That each region is one whole connected piece, and reading its instruction and where that starts.
@@ -130,5 +175,9 @@ says whether two names or instructions are the same, which is only tested.
 - The report's wording and layout, and that it has every rule and blank region. The wording includes
   each condition, and the instruction in the heading above a product. All that's printed is compared
   with a model's.
+- Finding the handling columns, reading each row's cells and old instruction, and that an old
+  instruction has no effect on how a product's traits are read.
+- The reasons, the quotes and the line endings that `--csv` writes, and its standard error.
+- That `--csv` prints the same bytes from its own output, with no product changed.
 
-The largest test has 120 boxes and 200,000 products.
+The largest test has 120 boxes and 200,000 products, with and without `--csv`.
