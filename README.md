@@ -177,7 +177,8 @@ says whether two names or instructions are the same, which is only tested.
   with a model's.
 - Finding the handling columns, reading each row's cells and old instruction, and that an old
   instruction has no effect on how a product's traits are read.
-- The reasons, the quotes and the line endings that `--csv` writes, and its standard error.
+- That `--csv` prints the filled rows, with their reasons, quotes and line endings, and what it
+  prints on standard error.
 - That `--csv` prints the same bytes from its own output, with no product changed.
 
 The largest test has 120 boxes and 200,000 products, with and without `--csv`.

@@ -258,6 +258,10 @@ fn has_changed(outcome: Outcome) -> Bool {
 }
 
 fn change_keys(outcome: Outcome) -> (Text, Text) {
+  // Two changes are the same just when their old instructions are, and their new ones are.
+  claim result.0 == key_of(outcome.product.old_instruction)
+  claim result.1 == if outcome.verdict is :assigned(now) { key_of(now) } else { key_of("") }
+
   (key_of(outcome.product.old_instruction), key_of(outcome.verdict.instruction()))
 }
 

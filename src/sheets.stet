@@ -38,7 +38,9 @@ pub fn Sheet.filled(self, handlings: [Handling]) -> Sheet {
   claim result.rows.size == @rows.size and every row in 0..@rows.size {
     result.rows[row].size == result.handling.size and every at in 0..result.handling.size {
       match result.handling[at] {
-        some(column) => result.rows[row][at] == handlings[row].cell(column)
+        some(:status) => result.rows[row][at] == handlings[row].status
+        some(:instruction) => result.rows[row][at] == handlings[row].instruction
+        some(:reason) => result.rows[row][at] == handlings[row].reason
         none => result.rows[row][at] == @rows[row][at]
       }
     }
