@@ -1,7 +1,10 @@
 # Notes
 
 ## Open questions
-None.
+- What should `--ignore` do with a tag that is also a box's name? Taken at its word, `--ignore Fragile`
+  would give a fragile product the instruction from outside the Fragile box, against rule 2. So for
+  now the box wins: the trait still counts, and nothing is printed about it. It could be refused
+  instead, or really ignored if rule 2 isn't meant to cover it.
 
 ## Rules that must always hold
 1. An instruction belongs to exactly the boxes that are drawn around it. The shape where two boxes
@@ -20,8 +23,10 @@ None.
    the report gives it.
 10. An old instruction never decides a verdict, and is never left on a conflicted or uncovered
     product.
-11. Given its own output and the same drawing, `--csv` prints the same bytes, and no product has
-    changed.
+11. Given its own output, the same drawing and the same `--ignore`, `--csv` prints the same bytes,
+    and no product has changed. README.md's limit on a header inside a heading is the one exception.
+12. A tag that I didn't name is never ignored, so a misspelled `Fragil` still leaves its product
+    uncovered. Without `--ignore`, no tag is ignored.
 
 ## Other rules
 - A blank region doesn't contradict another with the same memberships that has an instruction.
@@ -62,6 +67,11 @@ None.
   have both that column and a column for a box. If a box is named Traits, the column is that box's.
 - A box's name may hold those separators, and the longest name that fits is taken. If its pieces are
   all boxes too, as with Wet, Cold and `Wet, cold`, the cell is refused.
+- A product that lists an ignored tag is handled as if it didn't, though `--csv` keeps the cell.
+- Tags are compared as box names are, so `New  in` is `new in`, but `Newin` isn't.
+- A cell is split into traits before any is ignored. With a box named `Books, rare`, ignoring `rare`
+  doesn't break that name up, and ignoring `Sale` doesn't make it out of `Books, Sale, rare`.
+- A row with nothing but ignored tags is refused as having no name, and isn't skipped as empty.
 - A product is shown by the first column that isn't a trait or a handling column, along with any
   named id, sku, product, item, name or title. A row in which these are all blank is refused, even
   if only its handling is left. If that first column has some other heading, and only yes, no or
