@@ -6,19 +6,24 @@ import ./drawings { Drawing }
 import ./handling { is_handling_heading }
 import ./products { ProductList }
 import ./report { Report, handlings_of }
+import ./tags { ignore_tags }
 
 // Reads a drawing of overlapping boxes, writes its rules in plain words, and applies them to
 // products.
 //
 // Name each box in its top edge, as in +-- Fragile --+, and type an instruction in each region.
+// Separate TAGS with ; , or |, as in --ignore "Sale; New in". A box's name is never ignored.
 // Exits with 1 if there's a contradiction or an uncovered product, and 2 if a file is refused.
 data Options {
   csv: Bool,  // print the list with its handling filled in, and a summary on standard error
+  ignore: List<Text>,  // pass over these tags in the traits column
   drawing: cli.File,  // a text file of boxes
   products: cli.File?,  // a CSV file with a yes-or-no column for each box, or a traits column
 } where not csv or products is not none, "--csv needs a list of products"
 
-Options is cli.Cli { drawing as "DRAWING", products as "PRODUCTS" }
+Options is cli.Cli {
+  ignore as "--ignore TAGS", drawing as "DRAWING", products as "PRODUCTS"
+}
 
 type Refusal { message: Text }
 
@@ -47,11 +52,14 @@ fn check_no_handling_box(file: cli.File, drawing: Drawing) {
   }
 }
 
-fn read_products(file: cli.File, drawing: Drawing, keeps_sheet: Bool) -> ProductList {
+fn read_products(file: cli.File, drawing: Drawing, options: Options) -> ProductList {
   text = read_text(file)
-  products.read(text, drawing.trait_names, keeps_sheet) catch mistake {
+  var list = products.read(text, drawing.trait_names, keeps_sheet: options.csv) catch mistake {
     fail Refusal { message: "{file.path()}: line {mistake.line}: {mistake.message}" }
   }
+
+  ignore_tags(edit list.products, options.ignore)
+  list
 }
 
 // `filled_list` is what --csv prints in place of the report.
@@ -82,7 +90,7 @@ fn make_report(options: Options) -> Findings {
 
   drawing = read_drawing(options.drawing)
   if options.csv { check_no_handling_box(options.drawing, drawing) }
-  list = options.products.map(file => read_products(file, drawing, keeps_sheet: options.csv))
+  list = options.products.map(file => read_products(file, drawing, options))
   Findings {
     report: Report(drawing, list),
     filled_list: if list is some(given) { fill_in(given, drawing) } else { none },

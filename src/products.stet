@@ -126,7 +126,7 @@ type TraitColumns = one_each(List<Int>) | one_list(column: Int, DrawnTraits)
 // `max_separators` is the most that one name has in it, as "Books, rare" has one.
 type DrawnTraits { keys: List<Text>, max_separators: Int }
 
-const trait_separators = ascii_set(";,|")
+pub const trait_separators = ascii_set(";,|")
 
 fn DrawnTraits.new(names: [Text]) -> DrawnTraits {
   DrawnTraits {
