@@ -86,3 +86,11 @@ with open("products.csv") as products, open("stale.csv", "w") as stale:
     stale.writelines(f"{line.strip()},old {number}\n" for number, line in enumerate(products))
 changes = boxrules("--csv", "drawing.txt", "stale.csv").stderr
 assert changes.count('\n  from "old ') == PRODUCTS and changes.endswith("(200,000 changed)\n")
+
+# Every product has two of 5,000 tags, and ignoring them all brings back the first report.
+with open("products.csv") as products, open("tagged.csv", "w") as tagged:
+    tagged.write(next(products))
+    for number, line in enumerate(products):
+        tagged.write(f"{line.strip()}; Tag {number % 5000}; TAG {number % 4999}\n")
+tags = ";".join(f"tag {number}" for number in range(5000))
+assert boxrules("--ignore", tags, "drawing.txt", "tagged.csv").stdout == run.stdout
