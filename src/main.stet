@@ -6,7 +6,7 @@ import ./drawings { Drawing }
 import ./handling { is_handling_heading }
 import ./products { ProductList }
 import ./report { Report, handlings_of }
-import ./tags { ignore_tags }
+import ./tags { ignore_tags, lacks_only_named }
 
 // Reads a drawing of overlapping boxes, writes its rules in plain words, and applies them to
 // products.
@@ -53,6 +53,14 @@ fn check_no_handling_box(file: cli.File, drawing: Drawing) {
 }
 
 fn read_products(file: cli.File, drawing: Drawing, options: Options) -> ProductList {
+  // The list is as it was read, with its cells for --csv, but for the tags that --ignore names.
+  claim if succeeds {
+    any products.read returned typed {
+      lacks_only_named(result.products, typed.products, options.ignore)
+        and result == ProductList { ..typed, products: result.products }
+    }
+  }
+
   text = read_text(file)
   var list = products.read(text, drawing.trait_names, keeps_sheet: options.csv) catch mistake {
     fail Refusal { message: "{file.path()}: line {mistake.line}: {mistake.message}" }
