@@ -67,7 +67,6 @@
   have both that column and a column for a box. If a box is named Traits, the column is that box's.
 - A box's name may hold those separators, and the longest name that fits is taken. If its pieces are
   all boxes too, as with Wet, Cold and `Wet, cold`, the cell is refused.
-- A product that lists an ignored tag is handled as if it didn't, though `--csv` keeps the cell.
 - Tags are compared as box names are, so `New  in` is `new in`, but `Newin` isn't.
 - A cell is split into traits before any is ignored. With a box named `Books, rare`, ignoring `rare`
   doesn't break that name up, and ignoring `Sale` doesn't make it out of `Books, Sale, rare`.

@@ -76,9 +76,25 @@ It's a UTF-8 CSV file with a header, and one product on each row, even if a row 
 either:
 - a yes-or-no column named for each box, as in examples/products.csv, or
 - one column named `traits`, with cells such as `Fragile; Imported`. A product that lists a trait
-  with no box is uncovered.
+  with no box is uncovered, unless you ignore that trait.
 
 A `"` is ordinary text in a cell that doesn't start with one, so `12" plate` needs no quotes.
+
+## Ignoring tags that don't matter
+If the `traits` column also has marketing tags, as in `Fragile; Sale; New in`, name them:
+
+    tmp/boxrules --ignore "Sale; New in" drawing.txt products.csv
+
+Each product is then handled as if its cell didn't list them, and nothing is printed about them.
+`--csv` still writes the cell as it was, tags and all.
+- Separate the tags with `;`, `,` or `|`, or give the option more than once. If the first starts
+  with a dash, write `--ignore=-sale`.
+- A tag is matched whole, apart from case, spacing and invisible characters. `Sale` doesn't match
+  `Sale item`, and a misspelled `Fragil` still leaves its product uncovered.
+- **A box's name is never ignored.** If you draw a box named Sale, its products get its instructions
+  even with `--ignore Sale`.
+- With yes-or-no columns, or with no list, the option does nothing.
+- It isn't remembered. Give it on every run, even on the output of `--csv`.
 
 ## Writing the handling back into the list
 
@@ -162,6 +178,11 @@ says whether two names or instructions are the same, which is only tested.
 - If the list has old instructions, the products that are listed as changed, and counted, are just
   those whose instruction differs. Each shares a heading with those that have the same change.
 
+**Proved of `--ignore`,** once the option and the cells are split into tags and traits:
+- Of a product's traits that have no box, it loses all that were named, and no others.
+- Nothing else in the list changes: not a product's boxes, nor the cells that `--csv` writes back.
+  Without the option, no product changes at all.
+
 **Only tested,** by examples, and by comparing generated inputs with models that know what was written:
 - Following the outlines and reading their names, in drawings that are whole, damaged or crowded.
 - That each region is one whole connected piece, and reading its instruction and where that starts.
@@ -180,5 +201,8 @@ says whether two names or instructions are the same, which is only tested.
 - That `--csv` prints the filled rows, with their reasons, quotes and line endings, and what it
   prints on standard error.
 - That `--csv` prints the same bytes from its own output, with no product changed.
+- Where the tags of `--ignore` are split, and that the report, the reasons and the exit code are
+  those of a list that had its tags stripped by hand.
 
-The largest test has 120 boxes and 200,000 products, with and without `--csv`.
+The largest test has 120 boxes and 200,000 products, with and without `--csv`, and with 5,000
+ignored tags.
