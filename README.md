@@ -144,37 +144,39 @@ Changed products
   columns, the output of `--csv` may be read back with that separator.
 
 ## How far to trust it
-The proofs start from the boxes, instructions and products that have been read, and are about runs
-that finish. Indexes and arithmetic are checked at run time. They take on trust the function that
-says whether two names or instructions are the same, which is only tested.
+The proofs cover what's decided once the boxes, instructions and products have been read. Reading
+the files, telling whether two names or instructions are the same, and the text that's printed are
+only tested. That text includes the instruction that's shown with each product. The proofs are about
+runs that finish, and indexes and arithmetic are checked at run time.
 
 **Proved of the drawing:**
 - A trait holds all of the boxes with its name, and no others. Every box is in just one trait.
-- Every cell that isn't on an outline is in a region. A region has a trait exactly when it's inside
-  one of that trait's boxes, and that holds for each of its cells.
+- Every place on the page that isn't on an outline is in a region. If a region has a trait, all of
+  it is inside that trait's boxes. If not, none of it is.
 - A combination of traits is a contradiction exactly when two of its regions disagree.
 
 **Proved of the products:**
 - An assigned product's instruction comes from a region with exactly its traits, and no other such
   region disagrees. A conflicted product's regions do disagree. An uncovered product has no region
   with an instruction, or has a trait with no box.
-- Every product is in exactly one of those three lists, once.
+- Every product is counted once, as assigned, conflicted or uncovered.
 
-**Proved of the report,** as far as its entries and totals, before they're laid out as text:
+**Proved of the report:**
 - Every contradiction has an entry with all the places where its instructions are typed. Nothing
   else is called a contradiction, and no rule is given for a combination that is one.
-- Every product has one line, in the section for its list, grouped with those that have its traits.
+- Every product has one line, in the section for its verdict, with those that have the same traits.
 - The totals count those lines, and add up to the number of products.
-- If a list is given, the report is about it. The exit code is never 0 without a report, unless the
-  command line itself gets the answer, as `--help` does.
-- Once both files are read, the exit code is 1 if there's a contradiction or an uncovered product,
-  and 0 if there's neither, unless it's 3. That it's 3 just when output is lost is only tested.
+- If a list is given, the report is about it.
+- The exit code is never 0 without a report, except for a request such as `--help`.
+- With a report, the exit code is 1 if there's a contradiction or an uncovered product, and 0 if
+  there's neither. It may be 3 instead, and it's only tested that 3 means lost standard output.
 
-**Proved of `--csv` and the changes,** as far as cells and entries, before they're written as text:
-- There's one row for each product. Filling them keeps their order, the headings, and every cell
+**Proved of `--csv` and the changes:**
+- There are as many rows as products. Filling them keeps their order, your headings, and every cell
   outside the handling columns.
-- A product's status and instruction are those of its verdict in the report. An instruction is one
-  that's typed for its traits, and a conflicted or uncovered product gets none.
+- The status and instruction that are worked out for a product match its verdict in the report. The
+  instruction is one that's typed for its traits, and a conflicted or uncovered product gets none.
+  That they land on that product's own row, under the right headings, is only tested.
 - If the list has old instructions, the products that are listed as changed, and counted, are just
   those whose instruction differs. Each shares a heading with those that have the same change.
 
@@ -198,8 +200,8 @@ says whether two names or instructions are the same, which is only tested.
   with a model's.
 - Finding the handling columns, reading each row's cells and old instruction, and that an old
   instruction has no effect on how a product's traits are read.
-- That `--csv` prints the filled rows, with their reasons, quotes and line endings, and what it
-  prints on standard error.
+- That `--csv` prints each product's row with its own handling, including the reason.
+- Its quotes and line endings, and what it prints on standard error.
 - That `--csv` prints the same bytes from its own output, with no product changed.
 - Where the tags of `--ignore` are split, and that the report, the reasons and the exit code are
   those of a list that had its tags stripped by hand.
