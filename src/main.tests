@@ -276,6 +276,23 @@ test "notes side by side are read apart if an outline is between them" with scen
   })
 }
 
+test "notes on either side of a box are refused if a line joins them" with scenarios {
+  drawing = """
+    +-- Fragile ------------------------+
+    | Do not  +-- Imported --+  Always  |
+    | stack   | Inspect      |  keep    |
+    | or      +--------------+  upright |
+    | freeze                            |
+    +-----------------------------------+
+    """
+  message = "this paragraph has words on both sides of an outline; move these, or put a blank line between the notes"
+  with_examples(() => {
+    write_file("d.txt", drawing)
+    write_file("p.csv", "name,traits\nMug,Fragile\n")
+    expect run_command("d.txt p.csv") == refused("d.txt: line 2, column 29: {message}")
+  })
+}
+
 test "a box drawn with stars is refused, and not read as an instruction" with scenarios {
   message = "this line isn't part of a closed box; draw boxes with + - |, or type at most three of these in a row"
   with_examples(() => {
