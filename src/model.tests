@@ -4,37 +4,12 @@ import ./audit { Audit }
 import ./drawings
 import ./grid { Grid }
 import ./outlines
-import ./pages { Cell, Outline, Page, Style }
+import ./pages { Cell, Page, Style }
 import ./policy { Verdict }
 import ./products
+import ./small_boxes { Shape, page_of }
 
-const page_size = 25
-
-type Offset = Int where 0 <= it <= 11
-type Name = a | b | c
 type Note = blank | x | y
-
-type Shape { name: Name, top: Offset, left: Offset, extra_height: Offset, extra_width: Offset }
-
-// Leaves out a box that would share a line with an earlier one, or that can't show every name.
-fn page_of(shapes: [Shape], style: Style) -> Page {
-  var page = Page { height: page_size, width: page_size }
-  for Shape { name, top, left, extra_height, extra_width } in shapes {
-    outline = Outline {
-      name: name.name,
-      top,
-      left,
-      bottom: top + 2 + extra_height,
-      right: left + 2 + extra_width,
-    }
-
-    free =
-      outline.edges().filter(cell => not page.ink.has(cell) and not outline.corners().has(cell))
-    if not free.is_empty() and page.draw(outline, style) { page.ink[free[0]] = name.name }
-  }
-
-  page
-}
 
 // The names of the boxes around a cell, as in "a;c".
 fn traits_at(page: Page, cell: Cell) -> Text {
