@@ -27,6 +27,7 @@
     and no product has changed. README.md's limit on a header inside a heading is the one exception.
 12. A tag that I didn't name is never ignored, so a misspelled `Fragil` still leaves its product
     uncovered. Without `--ignore`, no tag is ignored.
+13. No paragraph is read across an outline.
 
 ## Other rules
 - A blank region doesn't contradict another with the same memberships that has an instruction.
@@ -54,6 +55,8 @@
   refused, even if that's an outline. A comment that hides some of a box's lines is refused.
 - A wide gap is refused at the word after it, and the first on the page is named. Words with an
   outline between them have no gap, and a comment or a paragraph of one line may be spaced freely.
+- A paragraph with words on both sides of an outline is refused at the word after it, and the first
+  on the page is named. If the page has a wide gap too, that's named instead.
 - Regions that only touch diagonally are separate, and so is a gap that boxes surround.
 - A combination that's drawn but has no instruction is listed under "Blank regions". That alone
   doesn't change the exit code.

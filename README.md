@@ -68,6 +68,8 @@ refused, and 3 if the output couldn't be written.
   that's repeated counts once.
 - Put a region's notes one under another. In a paragraph of two or more lines, a gap of three or
   more blank columns between two words is refused, since it may be two notes or a table.
+- Notes on either side of a box are separate paragraphs, unless a line above or below the box joins
+  them. A paragraph that has words on both sides of an outline in the same line is refused.
 - Two regions contradict each other if they have the same traits and different instructions. Case,
   spacing and line breaks within a paragraph don't count as differences.
 
@@ -133,6 +135,8 @@ Changed products
 
 ## Limits
 - Notes that are less than three columns apart are read straight across, as one.
+- Notes side by side with no outline between them are also mixed up, however far apart, if they take
+  alternate lines or are double-spaced.
 - A box drawn with other marks, such as `x` or `* * *`, is read as text.
 - A box that's wholly in comments is left out.
 - A yes-or-no column with no box never makes a product uncovered. It's ignored, and the report names
@@ -190,7 +194,8 @@ runs that finish, and indexes and arithmetic are checked at run time.
 - That each region is one whole connected piece, and reading its instruction and where that starts.
   Generated instructions have several words, lines and paragraphs. They and the names have `+` and `-`.
 - That every word outside a comment is in its region's instruction, unless the drawing is refused
-  for a `#`, a wide gap or a stray line.
+  for a `#`, a wide gap, a stray line or a paragraph that's parted by an outline.
+- That no paragraph is read across an outline.
 - Reading the list, with a `traits` column or with yes-or-no columns in any order, and with inch
   marks in its names and headings.
 - Refusing a bad file with the place of the mistake. A crowded drawing that's good can be refused

@@ -61,7 +61,9 @@ fn read_grid(grid: Grid) -> Drawing {
     check_no_stray_line(grid, span)
   }
 
-  check_no_wide_gap(grid, spans.filter(span => has_instruction(grid, boxes, span)))
+  paragraphs = connected_groups(spans.filter(span => has_instruction(grid, boxes, span)))
+  check_no_wide_gap(grid, paragraphs)
+  check_no_outline_in_line(grid, paragraphs)
 
   var areas = connected_groups(spans)
   surroundings = areas.remove(0)
@@ -165,8 +167,8 @@ fn check_no_unclear_hash(grid: Grid, boxes: [NamedBox], span: Span) {
 
 // A paragraph's lines are read straight across, which would shuffle two notes that are side by
 // side, or the columns of a table.
-fn check_no_wide_gap(grid: Grid, typed: [Span]) {
-  lines = connected_groups(typed).filter(paragraph => paragraph.size > 1).flat_map(each => each)
+fn check_no_wide_gap(grid: Grid, paragraphs: [List<Span>]) {
+  lines = paragraphs.filter(paragraph => paragraph.size > 1).flat_map(each => each)
   words = lines.filter_map(line => word_after_wide_gap(grid, line))
   if words.min_by(at => (at.row, at.column)) is some(at) { fail Mistake { at, problem: :wide_gap } }
 }
@@ -180,6 +182,15 @@ fn word_after_wide_gap(grid: Grid, line: Span) -> Point? {
   }
 
   none
+}
+
+// Notes on either side of a box would be shuffled too, once a line above or below it joins them.
+fn check_no_outline_in_line(grid: Grid, paragraphs: [List<Span>]) {
+  lines = paragraphs.flat_map(paragraph => paragraph.chunks_by(span => span.row))
+  words = lines.filter(line => line.size > 1).map(line => start_of_text(grid, line[1]))
+  if words.min_by(at => (at.row, at.column)) is some(at) {
+    fail Mistake { at, problem: :across_outline }
+  }
 }
 
 // What's left of a damaged box mustn't pass for an instruction, and nor must a box of stars.

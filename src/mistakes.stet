@@ -17,6 +17,7 @@ pub table Problem    | message: Str {
   hidden_by_comment  | "a line that starts with # is all comment, so this part of a box is hidden"
   unclear_hash       | "put a blank after # to start a comment, or a word before it; draw boxes with + - |"
   wide_gap           | "this may be a second note; put it under the first, or leave at most two blanks before it"
+  across_outline     | "this paragraph has words on both sides of an outline; move these, or put a blank line between the notes"
 }
 
 pub data Mistake { at: Point, problem: Problem }
