@@ -293,6 +293,30 @@ test "notes on either side of a box are refused if a line joins them" with scena
   })
 }
 
+test "a box that's set aside on another's lines is refused, and not left in force" with scenarios {
+  inside = """
+    +-- Fragile ----------------+
+    | Bubble wrap               |
+    |                           |
+    |   # +-- Sale ----+        |
+    |   # | Send as is |        |
+    |   # +------------+        |
+    +---------------------------+
+    """
+  beside = """
+    +-- Fragile --+   # +-- Sale ----+
+    | Bubble wrap |   # | Send as is |
+    +-------------+   # +------------+
+    """
+  (drawing, place) = each((inside, "line 4, column 5"), (beside, "line 1, column 19"))
+  message = "# can't set a box aside here; delete the box, or move it to lines of its own"
+  with_examples(() => {
+    write_file("d.txt", drawing)
+    write_file("p.csv", "name,traits\nMug,Fragile\nVase,Fragile;Sale\nTowel,Sale\n")
+    expect run_command("d.txt p.csv") == refused("d.txt: {place}: {message}")
+  })
+}
+
 test "a box drawn with stars is refused, and not read as an instruction" with scenarios {
   message = "this line isn't part of a closed box; draw boxes with + - |, or type at most three of these in a row"
   with_examples(() => {
