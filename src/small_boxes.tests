@@ -9,15 +9,15 @@ type Name = a | b | c
 pub type Shape { name: Name, top: Offset, left: Offset, extra_height: Offset, extra_width: Offset }
 
 // Leaves out a box that would share a line with an earlier one, or that can't show every name.
-pub fn page_of(shapes: [Shape], style: Style) -> Page {
-  var page = Page { height: page_size, width: page_size }
+pub fn page_of(shapes: [Shape], style: Style, margin: Int = 0) -> Page {
+  var page = Page { height: page_size + 2 * margin, width: page_size + 2 * margin }
   for Shape { name, top, left, extra_height, extra_width } in shapes {
     outline = Outline {
       name: name.name,
-      top,
-      left,
-      bottom: top + 2 + extra_height,
-      right: left + 2 + extra_width,
+      top: margin + top,
+      left: margin + left,
+      bottom: margin + top + 2 + extra_height,
+      right: margin + left + 2 + extra_width,
     }
 
     free =
