@@ -28,6 +28,7 @@
 12. A tag that I didn't name is never ignored, so a misspelled `Fragil` still leaves its product
     uncovered. Without `--ignore`, no tag is ignored.
 13. No paragraph is read across an outline.
+14. A box with `# ` before each of its lines never decides a product's instruction.
 
 ## Other rules
 - A blank region doesn't contradict another with the same memberships that has an instruction.
@@ -53,6 +54,9 @@
 - A comment can start a line, or follow a box's outline outside all the boxes, and then it ends at
   the next box. In both places, a `#` with anything but a blank or the end of the line after it is
   refused, even if that's an outline. A comment that hides some of a box's lines is refused.
+- A box that no comment hides, and that has a `#` to the left of every line with at most blanks
+  between, is refused at the top `#`. If its top line starts with a `#` that has no blank after it,
+  that's named as the mistake instead.
 - A wide gap is refused at the word after it, and the first on the page is named. Words with an
   outline between them have no gap, and a comment or a paragraph of one line may be spaced freely.
 - A paragraph with words on both sides of an outline is refused at the word after it, and the first

@@ -62,7 +62,10 @@ refused, and 3 if the output couldn't be written.
 - All the text in a region is its instruction. **Text outside every box is the instruction for
   products with none of the traits,** so put a title or a comment on a line of its own that starts
   with `#` and a blank. `#2 only` is refused there, but inside a box or after other words, `#` is
-  text. To set a box aside, put `# ` before each of its lines.
+  text.
+- To set a box aside, put `# ` before each of its lines. This only works if the box has those lines
+  to itself, since all of a line that starts with `# ` is a comment. Inside another box, or to its
+  right, a box with a `#` before each line is refused. Delete it, or move it to lines of its own.
 - A blank region gives no product a place.
 - A region's paragraphs make one instruction. Their order counts, since they may be steps, and one
   that's repeated counts once.
@@ -196,6 +199,7 @@ runs that finish, and indexes and arithmetic are checked at run time.
 - That every word outside a comment is in its region's instruction, unless the drawing is refused
   for a `#`, a wide gap, a stray line or a paragraph that's parted by an outline.
 - That no paragraph is read across an outline.
+- That a box with a `#` before each of its lines is left out or refused, wherever it stands.
 - Reading the list, with a `traits` column or with yes-or-no columns in any order, and with inch
   marks in its names and headings.
 - Refusing a bad file with the place of the mistake. A crowded drawing that's good can be refused

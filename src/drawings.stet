@@ -33,11 +33,7 @@ fn find_hidden_outline(text: Str) -> Point? {
   boxes = outlines.find_boxes(Grid(text, shows_comments: true)) catch _ { return none }
   grid = Grid(text)
   for box in boxes {
-    side = List.filled_by(box.bottom - box.top + 1, step => Point {
-      row: box.top + step,
-      column: box.left,
-    })
-
+    side = box.left_side()
     hidden = side.filter(at => grid.row_width(at.row) == 0)
     if 0 < hidden.size < side.size { return hidden[0] }
   }
@@ -48,12 +44,11 @@ fn find_hidden_outline(text: Str) -> Point? {
 fn read_grid(grid: Grid) -> Drawing {
   boxes = outlines.find_boxes(grid) catch mistake {
     // A line that was meant as a comment may be what broke the outlines.
-    for row in 0..grid.height() {
-      check_no_unclear_hash(grid, [], Span { row, start: 0, end: grid.row_width(row) })
-    }
-
+    for row in 0..grid.height() { check_start_of_line(grid, row) }
     fail mistake
   }
+
+  for box in boxes { check_not_set_aside(grid, box) }
 
   spans = between_outlines(grid, boxes)
   for span in spans {
@@ -163,6 +158,27 @@ fn check_no_unclear_hash(grid: Grid, boxes: [NamedBox], span: Span) {
   if text.starts_with("#") and not is_comment(text) and is_outside(boxes, span) {
     fail Mistake { at: start_of_text(grid, span), problem: :unclear_hash }
   }
+}
+
+fn check_start_of_line(grid: Grid, row: Int) {
+  check_no_unclear_hash(grid, [], Span { row, start: 0, end: grid.row_width(row) })
+}
+
+// Only a # that starts a line hides a box. Elsewhere, the box would stay in force unnoticed.
+fn check_not_set_aside(grid: Grid, box: NamedBox) {
+  hashes = box.left_side().filter_map(at => hash_before(grid, at))
+  if hashes.size < box.left_side().size { return }
+
+  // A box that has its lines to itself only needs a blank after each #.
+  check_start_of_line(grid, box.top)
+  fail Mistake { at: hashes[0], problem: :set_aside }
+}
+
+// Looks left, past any blanks, and past the second column of a # that's shown as an emoji.
+fn hash_before(grid: Grid, start: Point) -> Point? {
+  var at = start.left()
+  while at.column > 0 and (grid.is_blank(at) or grid.character(at) is none) { at = at.left() }
+  if grid.character(at) == '#' { at } else { none }
 }
 
 // A paragraph's lines are read straight across, which would shuffle two notes that are side by

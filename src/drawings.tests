@@ -105,6 +105,15 @@ test "a # with no blank is named as the mistake, whatever it does to the outline
   expect mistake_in("# +-A-+\n##|   |\n# +---+") == "unclear_hash 1,0"
 }
 
+test "a # sets no box aside beside another, whatever blanks follow it" {
+  hash = each("#", "#\t", "#\u{3000}", "#\u{200b} ", "#\u{fe0f} ")
+  expect mistake_in("+-A-+ {hash}+-B-+\n|   | {hash}|   |\n+---+ {hash}+---+") == "set_aside 0,6"
+}
+
+test "a comment's words keep its # from marking the next box" {
+  expect regions_in("+-A-+ # a +-B-+\n|   | # b |   |\n+---+ # c +---+") == ["A:", "B:", ":"]
+}
+
 test "a box drawn with # beside another is refused at its first corner" {
   expect mistake_in("+-A-+ ##B##\n|   | #   #\n+---+ #   #\n      #####") == "unclear_hash 0,6"
 }

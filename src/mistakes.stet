@@ -15,6 +15,7 @@ pub table Problem    | message: Str {
   unclear_crossing   | "this could be a crossing or part of the name; move the name clear of it"
   unclear_dash       | "this dash could be part of the edge or of the name; put the name in [ ]"
   hidden_by_comment  | "a line that starts with # is all comment, so this part of a box is hidden"
+  set_aside          | "# can't set a box aside here; delete the box, or move it to lines of its own"
   unclear_hash       | "put a blank after # to start a comment, or a word before it; draw boxes with + - |"
   wide_gap           | "this may be a second note; put it under the first, or leave at most two blanks before it"
   across_outline     | "this paragraph has words on both sides of an outline; move these, or put a blank line between the notes"
