@@ -317,6 +317,33 @@ test "a box that's set aside on another's lines is refused, and not left in forc
   })
 }
 
+test "a line is a comment even with an invisible character before its #" with scenarios {
+  old_box = "\u{200b}# +-- Old --+\n\u{200e}# | Hold    |\n\u{200b}# +---------+\n"
+  stdout = """
+    Rules
+      If a product is Fragile:
+        Wrap
+      If a product is not Fragile:
+        Ship
+
+    Assigned products
+      Fragile: Wrap
+        Mug (line 2)
+
+    Uncovered products
+      Old, but not Fragile: no box is named Old
+        Towel (line 3)
+
+    2 products: 1 assigned, 0 conflicted, 1 uncovered
+
+    """
+  with_examples(() => {
+    write_drawing("Ship\n\n\u{feff}# ===== Set aside =====\n{old_box}")
+    write_file("p.csv", "name,traits\nMug,Fragile\nTowel,Old\n")
+    expect run_command("d.txt p.csv") == CommandResult { exit_code: 1, stdout }
+  })
+}
+
 test "a box drawn with stars is refused, and not read as an instruction" with scenarios {
   message = "this line isn't part of a closed box; draw boxes with + - |, or type at most three of these in a row"
   with_examples(() => {
