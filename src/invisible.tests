@@ -1,6 +1,7 @@
 // Scatters invisible characters through a drawing and a list, and expects them to change nothing.
 import ./audit { Audit }
 import ./drawings
+import ./mistakes { Mistake }
 import ./products
 
 // Some stand alone, and others join the character before them.
@@ -11,6 +12,7 @@ table Invisible  | text: Str {
   non_joiner     | "\u{200c}"
   joiner         | "\u{200d}"
   emoji_style    | "\u{fe0f}"
+  order_mark     | "\u{feff}"
 }
 
 type Insertion { character: Invisible, place: u16 }
@@ -46,4 +48,26 @@ test "invisible characters change no product's outcome" (
   expect audit.assigned.map(each => each.product.name) == ["A", "D"]
   expect audit.conflicted.map(each => each.product.name) == ["B"]
   expect audit.uncovered.map(each => each.product.name) == ["C"]
+}
+
+const commented_template = """
+  *#* ===== Title =====
+  +- A --+
+  | Wrap | *#* since May
+  +------+
+  * * *# +- Old -+
+  * * *# | Hold  |
+  * * *# +-------+
+  *\t*#*
+  Ship
+  """
+
+test "invisible characters change no comment" (insertions: List<Insertion>) {
+  expect drawings.read(scattered(commented_template, insertions))
+    == drawings.read(scattered(commented_template, []))
+}
+
+test "invisible characters don't save a # with no blank after it" (insertions: List<Insertion>) {
+  template = each("+-A-+\n|   |\n+---+\n* *#*2 only", "+-A-+\n|   |* *#*2 only\n+---+")
+  expect drawings.read(scattered(template, insertions)) fails Mistake { problem: :unclear_hash, .. }
 }
