@@ -36,7 +36,8 @@
 - Columns are counted as an editor shows them: tab stops are 8 apart, a wide character takes two,
   and invisible characters take none.
 - Invisible characters don't count when names, instructions, headings or traits are compared, and
-  a region that has nothing else is blank.
+  a region that has nothing else is blank. Nor do they count before a `#`, and a byte-order mark on
+  any line is one of them.
 - An edge may be drawn with `=`, and may have blanks in it. A side may not have a gap.
 - A name may be in square brackets, may hide a crossing, and may be repeated on the same box. Names
   are compared without regard to case or spacing.

@@ -6,7 +6,7 @@ import ./outlines
 import ./spans {
   Span, are_on_one_side, between_outlines, connected_groups, is_covered, is_open_cell,
 }
-import ./spelling { key_of }
+import ./spelling { key_of, trim_unseen }
 import ./traits { Membership, Trait, is_same_name, membership_at, names_each_once, traits_of }
 
 const max_dashes_in_text = 2        // People type -- for a dash, but any more make a line.
@@ -155,7 +155,7 @@ fn is_outside(boxes: [NamedBox], span: Span) -> Bool {
 // Where a comment can start, "#2 only" could be meant as one, or as an instruction.
 fn check_no_unclear_hash(grid: Grid, boxes: [NamedBox], span: Span) {
   text = grid.words(span.row, span.start, span.end + 1)  // with any outline that follows the #
-  if text.starts_with("#") and not is_comment(text) and is_outside(boxes, span) {
+  if trim_unseen(text).starts_with("#") and not is_comment(text) and is_outside(boxes, span) {
     fail Mistake { at: start_of_text(grid, span), problem: :unclear_hash }
   }
 }

@@ -1,6 +1,6 @@
 // Lays a drawing's text out in rows and columns, as an editor with a fixed-width font shows it.
 import unicode
-import ./spelling { looks_blank, single_spaced }
+import ./spelling { looks_blank, single_spaced, trim_unseen }
 
 const tab_width = 8
 
@@ -58,7 +58,7 @@ pub fn Grid.new(text: Str, shows_comments: Bool = false) -> Grid {
 
 // A comment starts with a # that's a word of its own, unlike the one in "#2 only".
 pub fn is_comment(text: Str) -> Bool {
-  rest = unicode.trim(text).strip_prefix("#") else return false
+  rest = trim_unseen(text).strip_prefix("#") else return false
   next = rest.chars.first_where(each => not unicode.is_default_ignorable(each)) else return true
   next.is_space()
 }

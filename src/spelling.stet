@@ -9,9 +9,13 @@ pub fn key_of(text: Str) -> Text {
   unicode.name_key(single_spaced(visible))
 }
 
-pub fn looks_blank(text: Str) -> Bool {
-  text.chars.all(character => character.is_space() or unicode.is_default_ignorable(character))
+fn is_unseen(character: Char) -> Bool {
+  character.is_space() or unicode.is_default_ignorable(character)
 }
+
+pub fn looks_blank(text: Str) -> Bool { text.chars.all(is_unseen) }
+
+pub fn trim_unseen(text: Str) -> Str { unicode.trim_where(text, is_unseen) }
 
 pub fn single_spaced(text: Str) -> Text {
   unicode.words(text).filter(word => not looks_blank(word)).join(" ")
