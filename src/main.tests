@@ -344,6 +344,61 @@ test "a line is a comment even with an invisible character before its #" with sc
   })
 }
 
+test "two boxes against the sides of a third are refused, and not read as one" with scenarios {
+  drawing = """
+              +- Fragile -+
+              | Wrap      |
+    +- Big ---+           +- Big ---+
+    | Lift    | Insure    | Lift    |
+    +---------+           +---------+
+              +-----------+
+    """
+  message = "an edge is blank from here to the next side; draw it in, since boxes can't share an edge or pass behind one another"
+  with_examples(() => {
+    write_file("d.txt", drawing)
+    write_file("p.csv", "name,traits\nMug,Fragile\n")
+    expect run_command("d.txt p.csv") == refused("d.txt: line 3, column 11: {message}")
+  })
+}
+
+test "a dashed edge may still cross another box" with scenarios {
+  drawing = """
+              +-- Cold --+
+              | Chill    |
+    +- [Big] -+ - - - -  +- - -+
+    | Lift #  | Truck    |     |
+    | 4       |          |     |
+    +- - - - -+- - - - - +- - -+
+              +----------+
+    Ship
+    """
+  stdout = """
+    Rules
+      If a product is Cold, but not Big:
+        Chill
+      If a product is Big, but not Cold:
+        Lift # 4
+      If a product is Cold and Big:
+        Truck
+      If a product is neither Cold nor Big:
+        Ship
+
+    Assigned products
+      Big, but not Cold: Lift # 4
+        Sofa (line 2)
+      Cold and Big: Truck
+        Freezer (line 3)
+
+    2 products: 2 assigned, 0 conflicted, 0 uncovered
+
+    """
+  with_examples(() => {
+    write_file("d.txt", drawing)
+    write_file("p.csv", "name,traits\nSofa,Big\nFreezer,Big;Cold\n")
+    expect run_command("d.txt p.csv") == CommandResult { stdout }
+  })
+}
+
 test "a box drawn with stars is refused, and not read as an instruction" with scenarios {
   message = "this line isn't part of a closed box; draw boxes with + - |, or type at most three of these in a row"
   with_examples(() => {

@@ -223,6 +223,33 @@ test "boxes can't share an edge or a corner" {
   expect mistake_in("+-A-----+\n| +-B-+ |\n| |   | |\n+-+---+-+") == "side_stops_at_edge 3,2"
 }
 
+test "two boxes that share a third's sides aren't one box, whatever the joins" {
+  drawing = """
+        ┌─ A ─┐
+    ┌─B─1     2─B─┐
+    │   │     │   │
+    └───3     4───┘
+        └─────┘
+    """
+  var text: Text = drawing
+  for index, join in each("┤├┤├", "┐┌┘└", "││││", "┼┼┼┼").char_list() {
+    text = text.replace("{index + 1}", "{join}")
+  }
+
+  expect mistake_in(text) == "blank_edge 1,4"
+}
+
+test "nor are two inner boxes that are flush with their sides" {
+  drawing = """
+    +- A ----+  +- C ----+
+    |  +- B -+  +- B -+  |
+    |  |     |  |     |  |
+    |  +-----+  +-----+  |
+    +--------+  +--------+
+    """
+  expect mistake_in(drawing) == "blank_edge 1,9"
+}
+
 test "a drawing needs a box, and a box needs one name" {
   expect mistake_in(each("", "Wrap + insure")) == "no_boxes 0,0"
   expect mistake_in("+---+\n| A |\n+---+") == "no_name 0,0"
