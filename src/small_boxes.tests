@@ -3,10 +3,10 @@ import ./pages { Outline, Page, Style }
 
 const page_size = 25
 
-type Offset = Int where 0 <= it <= 11
-type Name = a | b | c
+pub type Offset = Int where 0 <= it <= 11
+pub type Name = a | b | c
 
-pub type Shape { name: Name, top: Offset, left: Offset, extra_height: Offset, extra_width: Offset }
+pub data Shape { name: Name, top: Offset, left: Offset, extra_height: Offset, extra_width: Offset }
 
 // Leaves out a box that would share a line with an earlier one, or that can't show every name.
 pub fn page_of(shapes: [Shape], style: Style, margin: Int = 0) -> Page {
