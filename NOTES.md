@@ -38,7 +38,8 @@
 - Invisible characters don't count when names, instructions, headings or traits are compared, and
   a region that has nothing else is blank. Nor do they count before a `#`, and a byte-order mark on
   any line is one of them.
-- An edge may be drawn with `=`, and may have blanks in it. A side may not have a gap.
+- An edge may be drawn with `=`, and may have blanks in it. One that's blank from one side to the
+  next, as README.md describes, is refused where it meets the first. A side may not have a gap.
 - A name may be in square brackets, may hide a crossing, and may be repeated on the same box. Names
   are compared without regard to case or spacing.
 - A name may hold `+` and single dashes. Two dashes in a row, or one beside a corner or a crossing,

@@ -59,6 +59,9 @@ refused, and 3 if the output couldn't be written.
   a dashed edge, put it in brackets: `+- - [Fragile] - -+`.
 - Boxes may overlap, nest or stand apart. They can't share an edge or a corner, since such a drawing
   can be read in more than one way.
+- An edge may be dashed, but it's refused if it's wholly blank, for two columns or more, from one
+  side that it meets to the next. That includes its own box's sides. So a box can't be drawn as
+  passing behind another: draw its edges all the way across.
 - All the text in a region is its instruction. **Text outside every box is the instruction for
   products with none of the traits,** so put a title or a comment on a line of its own that starts
   with `#` and a blank. `#2 only` is refused there, but inside a box or after other words, `#` is
@@ -194,6 +197,7 @@ runs that finish, and indexes and arithmetic are checked at run time.
 
 **Only tested,** by examples, and by comparing generated inputs with models that know what was written:
 - Following the outlines and reading their names, in drawings that are whole, damaged or crowded.
+- That an edge is refused if it's blank from one side to the next, and read if it has a dash there.
 - That each region is one whole connected piece, and reading its instruction and where that starts.
   Generated instructions have several words, lines and paragraphs. They and the names have `+` and `-`.
 - That every word outside a comment is in its region's instruction, unless the drawing is refused

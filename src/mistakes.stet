@@ -8,6 +8,7 @@ pub table Problem    | message: Str {
   side_stops_at_edge | "a side stops at another box's edge; it has to cross it, or close before it"
   missing_corner     | "expected a box's bottom right corner here"
   shared_edge        | "outlines join here; boxes may cross, but can't share an edge or a corner"
+  blank_edge         | "an edge is blank from here to the next side; draw it in, since boxes can't share an edge or pass behind one another"
   stray_line         | "this line isn't part of a closed box"
   stray_marks        | "this line isn't part of a closed box; draw boxes with + - |, or type at most three of these in a row"
   no_name            | "this box has no name; type one in its top edge, like this: +-- Fragile --+"

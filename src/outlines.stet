@@ -9,6 +9,8 @@ import ./grid { Grid, Point }
 import ./mistakes { Mistake }
 import ./spelling { key_of }
 
+const max_blank_columns = 1  // A dashed edge may have no dash between sides that are so near.
+
 // Returns the boxes in the reading order of their top left corners.
 pub fn find_boxes(grid: Grid) -> List<NamedBox> {
   var sweep = Sweep {}
@@ -136,6 +138,7 @@ fn Sweep.open_box(edit self, grid: Grid, top_left: Point) -> Point {
   top_right = @find_corner(grid, top_left, at => has_side(grid, at, top_left, needs_edge: true))
     else fail Mistake { at: top_left, problem: :unfinished_edge }
   check_corners(grid, top_left, top_right, outer_row: top_left.row - 1)
+  @check_edge_is_drawn(grid, top_left, top_right)
 
   labels = @labels(grid, top_left, top_right)
   @open_by_left[top_left.column] = OpenBox { top_left, right: top_right.column, labels }
@@ -156,6 +159,7 @@ fn Sweep.close_box(edit self, grid: Grid, bottom_left: Point) -> Point {
     else fail Mistake { at: bottom_right, problem: :missing_corner }
   check_corners(grid, bottom_left, corner, outer_row: bottom + 1)
   if corner != bottom_right { fail Mistake { at: bottom_right, problem: :missing_corner } }
+  @check_edge_is_drawn(grid, bottom_left, bottom_right)
 
   name = only_name(box.labels + @labels(grid, bottom_left, bottom_right), box.top_left)
   @closed.push(NamedBox { name, top: box.top_left.row, left, bottom, right: box.right })
@@ -206,6 +210,26 @@ fn check_corners(grid: Grid, start: Point, end: Point, outer_row: Int) {
     if grid.stroke(beside) == :horizontal or grid.stroke(beyond) == :vertical {
       fail Mistake { at: corner, problem: :shared_edge }
     }
+  }
+}
+
+// An edge may be dashed, but needs some line between each side and the next. Without one, it may
+// be the edges of two boxes that stop at those sides.
+fn Sweep.check_edge_is_drawn(self, grid: Grid, start: Point, end: Point) {
+  var last_side = start, is_blank = true
+  for column in start.column + 1..=end.column {
+    at = Point { row: start.row, column }
+    if at != end and not @sides.has(column) {
+      is_blank = is_blank and grid.is_blank(at)
+      continue
+    }
+
+    if is_blank and column - last_side.column - 1 > max_blank_columns {
+      fail Mistake { at: last_side, problem: :blank_edge }
+    }
+
+    last_side = at
+    is_blank = true
   }
 }
 
