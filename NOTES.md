@@ -29,6 +29,8 @@
     uncovered. Without `--ignore`, no tag is ignored.
 13. No paragraph is read across an outline.
 14. A box with `# ` before each of its lines never decides a product's instruction.
+15. Instructions that differ in more than case, spacing or invisible characters contradict each
+    other.
 
 ## Other rules
 - A blank region doesn't contradict another with the same memberships that has an instruction.
@@ -38,6 +40,9 @@
 - Invisible characters don't count when names, instructions, headings or traits are compared, and
   a region that has nothing else is blank. Nor do they count before a `#`, and a byte-order mark on
   any line is one of them.
+- When instructions are compared, a hyphen is `-`, U+2010 or U+2011, but not an en dash. A letter or
+  a digit may be of any script, and have accents. A wide character is one that takes two columns by
+  itself, so Korean and most emoji count too.
 - An edge may be drawn with `=`, and may have blanks in it. One that's blank from one side to the
   next, as README.md describes, is refused where it meets the first. A side may not have a gap.
 - A name may be in square brackets, may hide a crossing, and may be repeated on the same box. Names

@@ -76,8 +76,14 @@ refused, and 3 if the output couldn't be written.
   more blank columns between two words is refused, since it may be two notes or a table.
 - Notes on either side of a box are separate paragraphs, unless a line above or below the box joins
   them. A paragraph that has words on both sides of an outline in the same line is refused.
-- Two regions contradict each other if they have the same traits and different instructions. Case,
-  spacing and line breaks within a paragraph don't count as differences.
+- Two regions contradict each other if they have the same traits and different instructions. Case
+  and invisible characters don't count as differences, and nor does the number of blanks or line
+  breaks between two words of a paragraph.
+- Blanks and line breaks don't count at all in two places: after a hyphen that directly follows a
+  letter or a digit, and between two wide characters, as in Chinese. So `Two-` over `person lift` is
+  `Two-person lift`. Elsewhere they part words, so `2 5 kg` isn't `25 kg`. This goes for
+  contradictions, repeated paragraphs and changed products, but not for names or tags. A line break
+  is still printed as a blank.
 
 ## The product list
 It's a UTF-8 CSV file with a header, and one product on each row, even if a row is repeated. Give it
@@ -125,8 +131,8 @@ with `=`, `+`, `-` or `@` is written as it is, and a spreadsheet that opens the 
 
 ## Seeing what a redrawing changed
 Run the new drawing on a list that has a `handling instruction` column, with or without `--csv`. A
-product has changed if its cell differs from what `--csv` would put there, apart from case, spacing,
-line breaks and invisible characters. Changes don't affect the exit code.
+product has changed if its cell differs from what `--csv` would put there. The two are compared as
+regions' instructions are. Changes don't affect the exit code.
 
 ```
 Changed products
@@ -204,6 +210,8 @@ runs that finish, and indexes and arithmetic are checked at run time.
   for a `#`, a wide gap, a stray line or a paragraph that's parted by an outline.
 - That no paragraph is read across an outline.
 - That a box with a `#` before each of its lines is left out or refused, wherever it stands.
+- Which blanks and line breaks make two instructions differ, and that any other visible difference
+  but case does.
 - Reading the list, with a `traits` column or with yes-or-no columns in any order, and with inch
   marks in its names and headings.
 - Refusing a bad file with the place of the mistake. A crowded drawing that's good can be refused

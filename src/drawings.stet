@@ -6,7 +6,7 @@ import ./outlines
 import ./spans {
   Span, are_on_one_side, between_outlines, connected_groups, is_covered, is_open_cell,
 }
-import ./spelling { key_of, trim_unseen }
+import ./spelling { instruction_key, trim_unseen }
 import ./traits { Membership, Trait, is_same_name, membership_at, names_each_once, traits_of }
 
 const max_dashes_in_text = 2        // People type -- for a dash, but any more make a line.
@@ -136,7 +136,7 @@ fn has_instruction(grid: Grid, boxes: [NamedBox], span: Span) -> Bool {
 fn instruction_in(grid: Grid, typed: [Span]) -> Text {
   paragraphs =
     connected_groups(typed).map(lines => lines.map(line => text_in(grid, line)).join(" "))
-  paragraphs.group_by(each => key_of(each)).map((_, repeats) => repeats[0]).join("; ")
+  paragraphs.group_by(each => instruction_key(each)).map((_, repeats) => repeats[0]).join("; ")
 }
 
 fn text_in(grid: Grid, span: Span) -> Text { grid.words(span.row, span.start, span.end) }

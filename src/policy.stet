@@ -1,6 +1,6 @@
 // Decides what a drawing says about each combination of traits.
 import ./drawings { Region }
-import ./spelling { key_of }
+import ./spelling { instruction_key }
 import ./traits { Membership }
 
 pub type Verdict = assigned(Text) | conflicted | uncovered
@@ -32,7 +32,9 @@ pub spec fn has_contradiction(regions: [Region], membership: Membership) -> Bool
 }
 
 spec fn disagree(one: Region, other: Region) -> Bool {
-  one.instruction is some(a) and other.instruction is some(b) and key_of(a) != key_of(b)
+  one.instruction is some(a)
+    and other.instruction is some(b)
+    and instruction_key(a) != instruction_key(b)
 }
 
 // All the regions that have one membership, and what they come to.
@@ -75,7 +77,7 @@ fn verdict_of(alike: [Region]) -> Verdict {
 
   instructions = alike.filter_map(region => region.instruction)
   first = instructions.first() else return :uncovered
-  if instructions.all(each => key_of(each) == key_of(first)) {
+  if instructions.all(each => instruction_key(each) == instruction_key(first)) {
     :assigned(first)
   } else {
     :conflicted

@@ -5,7 +5,7 @@ import ./drawings { Drawing, Region }
 import ./handling { Handling }
 import ./policy { Verdict, has_contradiction }
 import ./products { Product, ProductList }
-import ./spelling { key_of, single_spaced }
+import ./spelling { instruction_key, key_of, single_spaced }
 import ./traits { Membership }
 import ./wording { condition, listed }
 
@@ -241,8 +241,9 @@ fn changed_outcomes(drawing: Drawing, list: ProductList) -> List<Outcome> {
   // A product has changed just when its old instruction isn't the one that --csv would write.
   claim if list.has_old_instructions {
     result == outcomes_in_order(drawing.regions, list.products).filter(each => match each.verdict {
-      :assigned(instruction) => key_of(each.product.old_instruction) != key_of(instruction)
-      else => key_of(each.product.old_instruction) != key_of("")
+      :assigned(instruction) =>
+        instruction_key(each.product.old_instruction) != instruction_key(instruction)
+      else => instruction_key(each.product.old_instruction) != instruction_key("")
     })
   } else {
     result.is_empty()
@@ -259,10 +260,11 @@ fn has_changed(outcome: Outcome) -> Bool {
 
 fn change_keys(outcome: Outcome) -> (Text, Text) {
   // Two changes are the same just when their old instructions are, and their new ones are.
-  claim result.0 == key_of(outcome.product.old_instruction)
-  claim result.1 == if outcome.verdict is :assigned(now) { key_of(now) } else { key_of("") }
+  claim result.0 == instruction_key(outcome.product.old_instruction)
+  claim result.1
+    == if outcome.verdict is :assigned(now) { instruction_key(now) } else { instruction_key("") }
 
-  (key_of(outcome.product.old_instruction), key_of(outcome.verdict.instruction()))
+  (instruction_key(outcome.product.old_instruction), instruction_key(outcome.verdict.instruction()))
 }
 
 // Products with the same old and new instructions share a heading, whatever their traits.
