@@ -220,6 +220,38 @@ test "a product's name can't add a line to the report, or control the terminal" 
   })
 }
 
+test "a name or a heading of several lines is shown on one" with scenarios {
+  list = "name,\"unit\nprice\",traits\n"
+    + "\"Stoneware mug\nset of 4\",9,Fragile\n"
+    + "\"Vase \r\n\r\n\tblue\",5,Fragile\n"
+    + "Towel\u{1b},2,\n"
+  stdout = """
+    Rules
+      If a product is Fragile:
+        Wrap
+      If a product is not Fragile:
+        Ship
+
+    Assigned products
+      Fragile: Wrap
+        Stoneware mug set of 4 (line 3)
+        Vase blue (line 5)
+      not Fragile: Ship
+        Towel\u{fffd} (line 8)
+
+    Columns that were ignored, since no box has their name
+      unit price
+
+    3 products: 3 assigned, 0 conflicted, 0 uncovered
+
+    """
+  with_examples(() => {
+    write_drawing("Ship\n")
+    write_file("p.csv", list)
+    expect run_command("d.txt p.csv") == CommandResult { stdout }
+  })
+}
+
 test "a list that can't be read is refused, with no partial report" with scenarios {
   with_examples(() => {
     write_file("list.csv", "name,traits\nMug,Fragile\nSofa\n")
