@@ -89,6 +89,8 @@
   named id, sku, product, item, name or title. A row in which these are all blank is refused, even
   if only its handling is left. If that first column has some other heading, and only yes, no or
   blanks, it's also listed as ignored, since it may be a trait.
+- When a product or an ignored column is shown, each run of CRs, LFs and tabs, with any blanks
+  beside it, is one blank. Other spacing is kept, and any other control character is U+FFFD.
 - The handling columns are `handling status`, `handling instruction` and `handling reason`. They're
   matched as other headings are, and aren't listed as ignored. A list with one twice is refused.
 - If a box has a handling column's name, that column is the box's, and the other two are as usual.

@@ -216,7 +216,7 @@ test "a product's name can't add a line to the report, or control the terminal" 
     write_file("list.csv", "name,traits\n\"Mug\n\u{1b}[2J\",Fragile\n")
     run = run_command("handling.txt list.csv")
     expect run.exit_code == 0
-    expect run.stdout.contains("    Mug\u{fffd}\u{fffd}[2J (line 2)\n\n1 product: 1 assigned,")
+    expect run.stdout.contains("    Mug \u{fffd}[2J (line 2)\n\n1 product: 1 assigned,")
   })
 }
 

@@ -5,7 +5,7 @@ import ./drawings { Drawing, Region }
 import ./handling { Handling }
 import ./policy { Verdict, has_contradiction }
 import ./products { Product, ProductList }
-import ./spelling { instruction_key, key_of, single_spaced }
+import ./spelling { instruction_key, key_of, on_one_line, single_spaced }
 import ./traits { Membership }
 import ./wording { condition, listed }
 
@@ -297,7 +297,7 @@ fn quoted(instruction: Str) -> Text {
   if words.is_empty() { "nothing" } else { "\"{words}\"" }
 }
 
-fn label(product: Product) -> Text { "{product.name} (line {product.line})" }
+fn label(product: Product) -> Text { "{on_one_line(product.name)} (line {product.line})" }
 
 fn explain(drawing: Drawing, outcome: Outcome) -> Text {
   membership = outcome.product.membership
@@ -390,7 +390,7 @@ pub fn Report.summary(self) -> Text {
 
 fn ProductSections.add_ending(self, edit text: Text) {
   add_section(edit text, "Changed products", @changed)
-  ignored = @unused_columns.map(heading => Entry { heading, details: [] })
+  ignored = @unused_columns.map(heading => Entry { heading: on_one_line(heading), details: [] })
   add_section(edit text, "Columns that were ignored, since no box has their name", ignored)
   start_paragraph(edit text, @totals.describe())
 }

@@ -2,6 +2,7 @@
 import unicode
 
 const hyphens: List<Text> = ["-", "\u{2010}", "\u{2011}"]
+const breaks = ascii_set("\r\n\t")
 
 // Names and tags are the same if their keys are. The text itself is kept for showing,
 // since an invisible character can shape those around it.
@@ -52,6 +53,16 @@ pub fn trim_unseen(text: Str) -> Str { unicode.trim_where(text, is_unseen) }
 
 pub fn single_spaced(text: Str) -> Text {
   unicode.words(text).filter(word => not looks_blank(word)).join(" ")
+}
+
+// Makes one blank of each run of breaks and the blanks beside it, in a text that's been trimmed.
+// Other spacing stays, and so do control characters that count as spaces, such as a form feed.
+pub fn on_one_line(text: Str) -> Text {
+  pieces = text.split_in(breaks).map(piece => {
+    unicode.trim_where(piece, character => unicode.category(character) is :space_separator)
+  })
+
+  pieces.filter(piece => not piece.is_empty()).join(" ")
 }
 
 expect key_of(" Cold\u{a0} \u{200b}STORE") == key_of("cold store")
