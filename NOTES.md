@@ -1,10 +1,7 @@
 # Notes
 
 ## Open questions
-- What should `--ignore` do with a tag that is also a box's name? Taken at its word, `--ignore Fragile`
-  would give a fragile product the instruction from outside the Fragile box, against rule 2. So for
-  now the box wins: the trait still counts, and nothing is printed about it. It could be refused
-  instead, or really ignored if rule 2 isn't meant to cover it.
+None.
 
 ## Rules that must always hold
 1. An instruction belongs to exactly the boxes that are drawn around it. The shape where two boxes
@@ -31,6 +28,7 @@
 14. A box with `# ` before each of its lines never decides a product's instruction.
 15. Instructions that differ in more than case, spacing or invisible characters contradict each
     other.
+16. `--ignore` never ignores a box's name, and prints nothing about it.
 
 ## Other rules
 - A blank region doesn't contradict another with the same memberships that has an instruction.

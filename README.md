@@ -106,7 +106,7 @@ Each product is then handled as if its cell didn't list them, and nothing is pri
 - A tag is matched whole, apart from case, spacing and invisible characters. `Sale` doesn't match
   `Sale item`, and a misspelled `Fragil` still leaves its product uncovered.
 - **A box's name is never ignored.** If you draw a box named Sale, its products get its instructions
-  even with `--ignore Sale`.
+  even with `--ignore Sale`, and nothing is printed about that.
 - With yes-or-no columns, or with no list, the option does nothing.
 - It isn't remembered. Give it on every run, even on the output of `--csv`.
 

@@ -176,6 +176,13 @@ test "a trait that has a box still counts, even if it's named" with scenarios {
   })
 }
 
+test "naming a box changes nothing that's printed" with scenarios {
+  files = each("d.txt p.csv", "--csv d.txt p.csv")
+  with_list("sku,traits\nA,Fragile\nB,Big\nC,\n", () => {
+    expect run_command("--ignore fragile {files}") == run_command(files)
+  })
+}
+
 test "a row with nothing but ignored tags is refused, and not skipped" with scenarios {
   with_list("sku,traits\n,Sale\n", () => {
     expect run_command("--ignore Sale d.txt p.csv") == CommandResult {
