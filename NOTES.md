@@ -1,7 +1,9 @@
 # Notes
 
 ## Open questions
-None.
+- Do a box's own sides count among those that its edge meets? For now they do, so an edge that's
+  blank for two columns from a corner to the next side is refused too, since no line parts the two
+  regions there. It could be read as a dashed edge instead.
 
 ## Rules that must always hold
 1. An instruction belongs to exactly the boxes that are drawn around it. The shape where two boxes
