@@ -16,6 +16,8 @@ pub fn key_of(text: Str) -> Text {
 // blank where a line may be wrapped without one.
 pub fn instruction_key(text: Str) -> Text {
   spaced = key_of(text)
+  if spaced.is_ascii() and not spaced.contains("- ") { return spaced }
+
   var key = "", previous: Str = ""
   for word in spaced.split(' ') {
     if not key.is_empty() and not may_be_one_word(previous, word) { key.add(" ") }
@@ -58,6 +60,8 @@ pub fn single_spaced(text: Str) -> Text {
 // Makes one blank of each run of breaks and the blanks beside it, in a text that's been trimmed.
 // Other spacing stays, and so do control characters that count as spaces, such as a form feed.
 pub fn on_one_line(text: Str) -> Text {
+  if text.find_in(breaks) is none { return text }
+
   pieces = text.split_in(breaks).map(piece => {
     unicode.trim_where(piece, character => unicode.category(character) is :space_separator)
   })
