@@ -158,6 +158,14 @@ Changed products
   missing, an inch mark at the end of a later cell is taken for it, and can join the rows between.
 - If one heading has a whole header inside it, with another separator and all three handling
   columns, the output of `--csv` may be read back with that separator.
+- Stray marks outside the boxes, such as a code fence, become the instruction for products with no
+  traits.
+- A comment line splits a note in two.
+- If a box's name has a comma, a cell has to space it the same way. Otherwise its pieces are tags,
+  which `--ignore` can drop.
+- Turkish dotted and dotless i are different letters.
+- Two Korean instructions that differ only in the blanks between words count as the same.
+- `Product name` isn't a name heading.
 
 ## How far to trust it
 The proofs cover what's decided once the boxes, instructions and products have been read. Reading
