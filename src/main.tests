@@ -1,22 +1,10 @@
 // These tests run the real main on a simulated machine.
 import server/scenarios { CommandResult, run_command, start_command, write_file }
+import ./test_helpers/command { fragile_box, refused, with_drawing, with_files }
 
-const handling_drawing: [u8] = embed "../examples/handling.txt"
-const contradiction: [u8] = embed "../examples/contradiction.txt"
-const product_list: [u8] = embed "../examples/products.csv"
-
-fn with_examples(scene: fn()) {
-  scenarios.run(main, autostart: false, () => {
-    write_file("handling.txt", handling_drawing)
-    write_file("contradiction.txt", contradiction)
-    write_file("products.csv", product_list)
-    scene()
-  })
-}
-
-fn refused(message: Str) -> CommandResult {
-  CommandResult { exit_code: 2, stderr: "boxrules: {message}\n" }
-}
+const handling_drawing: Str = embed "../examples/handling.txt"
+const contradiction: Str = embed "../examples/contradiction.txt"
+const product_list: Str = embed "../examples/products.csv"
 
 const handling_rules = """
   Rules
@@ -56,15 +44,14 @@ const contradiction_rules = """
   """
 
 test "a drawing's rules are written in plain words" with scenarios {
-  with_examples(() => {
-    expect run_command("handling.txt") == CommandResult { stdout: handling_rules }
+  with_drawing(handling_drawing, () => {
+    expect run_command("d.txt") == CommandResult { stdout: handling_rules }
   })
 }
 
 test "a contradiction is reported with both of its places" with scenarios {
-  with_examples(() => {
-    expect run_command("contradiction.txt")
-      == CommandResult { exit_code: 1, stdout: contradiction_rules }
+  with_drawing(contradiction, () => {
+    expect run_command("d.txt") == CommandResult { exit_code: 1, stdout: contradiction_rules }
   })
 }
 
@@ -86,9 +73,8 @@ test "a contradiction's places are all listed, even those that agree" with scena
         "wrap" at line 2, column 30
 
     """
-  with_examples(() => {
-    write_file("four.txt", drawing)
-    expect run_command("four.txt") == CommandResult { exit_code: 1, stdout }
+  with_drawing(drawing, () => {
+    expect run_command("d.txt") == CommandResult { exit_code: 1, stdout }
   })
 }
 
@@ -143,9 +129,7 @@ test "a line may be wrapped after a hyphen, or in Chinese, but not in a number" 
     3 products: 2 assigned, 1 conflicted, 0 uncovered (0 changed)
 
     """
-  with_examples(() => {
-    write_file("d.txt", drawing)
-    write_file("p.csv", list)
+  with_files(drawing, list, () => {
     expect run_command("d.txt p.csv") == CommandResult { exit_code: 1, stdout }
   })
 }
@@ -176,8 +160,8 @@ test "products that the drawing has no place for are listed separately" with sce
     7 products: 5 assigned, 0 conflicted, 2 uncovered
 
     """
-  with_examples(() => {
-    expect run_command("handling.txt products.csv") == CommandResult { exit_code: 1, stdout }
+  with_files(handling_drawing, product_list, () => {
+    expect run_command("d.txt p.csv") == CommandResult { exit_code: 1, stdout }
   })
 }
 
@@ -197,24 +181,23 @@ test "a product that isn't assigned comes with the reason" with scenarios {
     3 products: 0 assigned, 1 conflicted, 2 uncovered
 
     """
-  with_examples(() => {
-    write_file("list.csv", "name,traits\nMug,Fragile\nSofa,Oversized\nBrie,Imported; Chilled\n")
-    expect run_command("contradiction.txt list.csv") == CommandResult { exit_code: 1, stdout }
+  list = "name,traits\nMug,Fragile\nSofa,Oversized\nBrie,Imported; Chilled\n"
+  with_files(contradiction, list, () => {
+    expect run_command("d.txt p.csv") == CommandResult { exit_code: 1, stdout }
   })
 }
 
 test "products with the same traits share a heading, however they list them" with scenarios {
-  with_examples(() => {
-    write_file("list.csv", "name,traits\nBrie,Cold; Wet\nCod,wet; COLD\n")
-    expect run_command("handling.txt list.csv").stdout
-      .contains("Wet\n    Brie (line 2)\n    Cod (line 3)\n")
+  list = "name,traits\nBrie,Cold; Wet\nCod,wet; COLD\n"
+  with_files(handling_drawing, list, () => {
+    expect run_command("d.txt p.csv").stdout.contains("Wet\n    Brie (line 2)\n    Cod (line 3)\n")
   })
 }
 
 test "a product's name can't add a line to the report, or control the terminal" with scenarios {
-  with_examples(() => {
-    write_file("list.csv", "name,traits\n\"Mug\n\u{1b}[2J\",Fragile\n")
-    run = run_command("handling.txt list.csv")
+  list = "name,traits\n\"Mug\n\u{1b}[2J\",Fragile\n"
+  with_files(handling_drawing, list, () => {
+    run = run_command("d.txt p.csv")
     expect run.exit_code == 0
     expect run.stdout.contains("    Mug \u{fffd}[2J (line 2)\n\n1 product: 1 assigned,")
   })
@@ -245,18 +228,14 @@ test "a name or a heading of several lines is shown on one" with scenarios {
     3 products: 3 assigned, 0 conflicted, 0 uncovered
 
     """
-  with_examples(() => {
-    write_drawing("Ship\n")
-    write_file("p.csv", list)
+  with_files("{fragile_box}Ship\n", list, () => {
     expect run_command("d.txt p.csv") == CommandResult { stdout }
   })
 }
 
 test "a list that can't be read is refused, with no partial report" with scenarios {
-  with_examples(() => {
-    write_file("list.csv", "name,traits\nMug,Fragile\nSofa\n")
-    expect run_command("handling.txt list.csv")
-      == refused("list.csv: line 3: expected 2 cells, but found 1")
+  with_files(handling_drawing, "name,traits\nMug,Fragile\nSofa\n", () => {
+    expect run_command("d.txt p.csv") == refused("p.csv: line 3: expected 2 cells, but found 1")
   })
 }
 
@@ -287,9 +266,7 @@ test "an inch mark in a name needs no quotes" with scenarios {
     4 products: 4 assigned, 0 conflicted, 0 uncovered
 
     """
-  with_examples(() => {
-    write_drawing("Ship\n")
-    write_file("p.csv", list)
+  with_files("{fragile_box}Ship\n", list, () => {
     expect run_command("d.txt p.csv") == CommandResult { stdout }
 
     write_file("p.csv", "sku\tname\tFragile\nA\t12\" plate\tyes\nB\t\"Big tray\tno\nC\tMug\tyes\n")
@@ -298,27 +275,20 @@ test "an inch mark in a name needs no quotes" with scenarios {
 }
 
 test "a drawing that can't be read is refused" with scenarios {
-  with_examples(() => {
-    expect run_command("bad.txt") == refused("bad.txt: no such file or folder")
-    write_file("bad.txt", "+- A -+\n|      |\n+-----+\n")
-    expect run_command("bad.txt")
-      == refused("bad.txt: line 2, column 7: the side of a box breaks off; expected | here")
+  with_drawing("+- A -+\n|      |\n+-----+\n", () => {
+    expect run_command("missing.txt") == refused("missing.txt: no such file or folder")
+    expect run_command("d.txt")
+      == refused("d.txt: line 2, column 7: the side of a box breaks off; expected | here")
     expect run_command("--help").stdout.contains("usage")
   })
 }
 
-// A box, and the lines under it.
-fn write_drawing(under_box: Str) {
-  write_file("d.txt", "+-- Fragile --+\n| Wrap        |\n+-------------+\n{under_box}")
-}
-
 test "text that starts with # is refused, and not dropped as a comment" with scenarios {
   message = "put a blank after # to start a comment, or a word before it; draw boxes with + - |"
-  with_examples(() => {
-    write_drawing("Ship in carton\n#2 only\n")
+  with_drawing("{fragile_box}Ship in carton\n#2 only\n", () => {
     expect run_command("d.txt") == refused("d.txt: line 5, column 1: {message}")
 
-    write_drawing("Ship\n\n### Hazmat ####\n# Ground only #\n###############\n")
+    write_file("d.txt", "{fragile_box}Ship\n\n### Hazmat ####\n# Ground only #\n###############\n")
     write_file("p.csv", "sku,Fragile,Hazmat\nA,no,yes\n")
     expect run_command("d.txt p.csv") == refused("d.txt: line 6, column 1: {message}")
   })
@@ -334,8 +304,7 @@ test "two notes side by side are refused, and not shuffled together" with scenar
     """
   message =
     "this may be a second note; put it under the first, or leave at most two blanks before it"
-  with_examples(() => {
-    write_file("d.txt", drawing)
+  with_drawing(drawing, () => {
     expect run_command("d.txt") == refused("d.txt: line 2, column 14: {message}")
   })
 }
@@ -360,10 +329,7 @@ test "notes side by side are read apart if an outline is between them" with scen
         Ship
 
     """
-  with_examples(() => {
-    write_file("d.txt", drawing)
-    expect run_command("d.txt") == CommandResult { stdout }
-  })
+  with_drawing(drawing, () => { expect run_command("d.txt") == CommandResult { stdout } })
 }
 
 test "notes on either side of a box are refused if a line joins them" with scenarios {
@@ -376,9 +342,7 @@ test "notes on either side of a box are refused if a line joins them" with scena
     +-----------------------------------+
     """
   message = "this paragraph has words on both sides of an outline; move these, or put a blank line between the notes"
-  with_examples(() => {
-    write_file("d.txt", drawing)
-    write_file("p.csv", "name,traits\nMug,Fragile\n")
+  with_files(drawing, "name,traits\nMug,Fragile\n", () => {
     expect run_command("d.txt p.csv") == refused("d.txt: line 2, column 29: {message}")
   })
 }
@@ -400,9 +364,8 @@ test "a box that's set aside on another's lines is refused, and not left in forc
     """
   (drawing, place) = each((inside, "line 4, column 5"), (beside, "line 1, column 19"))
   message = "# can't set a box aside here; delete the box, or move it to lines of its own"
-  with_examples(() => {
-    write_file("d.txt", drawing)
-    write_file("p.csv", "name,traits\nMug,Fragile\nVase,Fragile;Sale\nTowel,Sale\n")
+  list = "name,traits\nMug,Fragile\nVase,Fragile;Sale\nTowel,Sale\n"
+  with_files(drawing, list, () => {
     expect run_command("d.txt p.csv") == refused("d.txt: {place}: {message}")
   })
 }
@@ -427,9 +390,8 @@ test "a line is a comment even with an invisible character before its #" with sc
     2 products: 1 assigned, 0 conflicted, 1 uncovered
 
     """
-  with_examples(() => {
-    write_drawing("Ship\n\n\u{feff}# ===== Set aside =====\n{old_box}")
-    write_file("p.csv", "name,traits\nMug,Fragile\nTowel,Old\n")
+  drawing = "{fragile_box}Ship\n\n\u{feff}# ===== Set aside =====\n{old_box}"
+  with_files(drawing, "name,traits\nMug,Fragile\nTowel,Old\n", () => {
     expect run_command("d.txt p.csv") == CommandResult { exit_code: 1, stdout }
   })
 }
@@ -444,9 +406,7 @@ test "two boxes against the sides of a third are refused, and not read as one" w
               +-----------+
     """
   message = "an edge is blank from here to the next side; draw it in, since boxes can't share an edge or pass behind one another"
-  with_examples(() => {
-    write_file("d.txt", drawing)
-    write_file("p.csv", "name,traits\nMug,Fragile\n")
+  with_files(drawing, "name,traits\nMug,Fragile\n", () => {
     expect run_command("d.txt p.csv") == refused("d.txt: line 3, column 11: {message}")
   })
 }
@@ -482,17 +442,16 @@ test "a dashed edge may still cross another box" with scenarios {
     2 products: 2 assigned, 0 conflicted, 0 uncovered
 
     """
-  with_examples(() => {
-    write_file("d.txt", drawing)
-    write_file("p.csv", "name,traits\nSofa,Big\nFreezer,Big;Cold\n")
+  list = "name,traits\nSofa,Big\nFreezer,Big;Cold\n"
+  with_files(drawing, list, () => {
     expect run_command("d.txt p.csv") == CommandResult { stdout }
   })
 }
 
 test "a box drawn with stars is refused, and not read as an instruction" with scenarios {
   message = "this line isn't part of a closed box; draw boxes with + - |, or type at most three of these in a row"
-  with_examples(() => {
-    write_drawing("Ship\n\n**** Hazmat ****\n* Ground only  *\n****************\n")
+  drawing = "{fragile_box}Ship\n\n**** Hazmat ****\n* Ground only  *\n****************\n"
+  with_drawing(drawing, () => {
     expect run_command("d.txt") == refused("d.txt: line 6, column 4: {message}")
   })
 }
@@ -520,23 +479,20 @@ test "hashes, marks and spacing that can't be misread are left alone" with scena
         Ship in carton #2
 
     """
-  with_examples(() => {
-    write_file("d.txt", drawing)
-    expect run_command("d.txt") == CommandResult { stdout }
-  })
+  with_drawing(drawing, () => { expect run_command("d.txt") == CommandResult { stdout } })
 }
 
 test "a file that isn't UTF-8 is refused with the line that shows it" with scenarios {
-  with_examples(() => {
+  with_drawing(handling_drawing, () => {
     write_file("latin1", concat(["name,traits\nMug,\nCaf", [0xe9], " table,\n"]))
-    expect run_command(each("latin1", "handling.txt latin1"))
+    expect run_command(each("latin1", "d.txt latin1"))
       == refused("latin1: line 3: this isn't UTF-8 text")
   })
 }
 
 test "a reader that goes away ends the tool with 141" with scenarios {
-  with_examples(() => {
-    process = start_command("handling.txt")
+  with_drawing(handling_drawing, () => {
+    process = start_command("d.txt")
     process.close_output()
     expect process.wait_for_exit(1m) == 141
   })

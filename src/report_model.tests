@@ -1,8 +1,8 @@
 // Runs the command on generated drawings and lists, and compares all that it prints, and its exit
 // code, with a slow model's.
-import server/scenarios { CommandResult, run_command, write_file }
-import ./main
+import server/scenarios { CommandResult, run_command }
 import ./sketches { Drawn, DrawnRegion, Name, Sketch, name_set }
+import ./test_helpers/command { with_files }
 
 // A product has the traits of one of the regions, and perhaps one more, which may have no box.
 type Pick { name: Item, region: u8, extra: Name? }
@@ -137,13 +137,11 @@ test "the report and the exit code are those of a model" (sketch: Sketch, picks:
     products.push(Listed { label: "{pick.name.name} (line {index + 2})", traits })
   }
 
-  scenarios.run(main.main, autostart: false, () => {
-    write_file("drawing.txt", drawn.text)
-    write_file("list.csv", list)
-    alone = run_command("drawing.txt")
+  with_files(drawn.text, list, () => {
+    alone = run_command("d.txt")
     if drawn.has_false_side and alone.exit_code == 2 { return }
     expect alone == expected_run(drawn, none)
-    expect run_command("drawing.txt list.csv") == expected_run(drawn, products)
+    expect run_command("d.txt p.csv") == expected_run(drawn, products)
   })
 }
 
@@ -172,11 +170,9 @@ test "--csv gives the model's verdicts and exit code, whatever the old instructi
     products.push(Listed { label: pick.name.name, traits })
   }
 
-  scenarios.run(main.main, autostart: false, () => {
-    write_file("drawing.txt", drawn.text)
-    write_file("list.csv", list)
-    if drawn.has_false_side and run_command("drawing.txt").exit_code == 2 { return }
-    run = run_command("--csv drawing.txt list.csv")
+  with_files(drawn.text, list, () => {
+    if drawn.has_false_side and run_command("d.txt").exit_code == 2 { return }
+    run = run_command("--csv d.txt p.csv")
     expect run.stdout == stdout and run.exit_code == expected_run(drawn, products).exit_code
   })
 }

@@ -1,7 +1,7 @@
 // Puts blanks, line breaks and control characters in a product's name and a column's heading, and
 // compares each place that shows them with a model.
-import server/scenarios { run_command, write_file }
-import ./main
+import server/scenarios { run_command }
+import ./test_helpers/command { with_files }
 
 type Kind = text | blank | breaks_line | control
 
@@ -47,9 +47,7 @@ test "breaks are shown as one blank, and --csv keeps them" (pieces: List<Piece>)
   ending = "Changed products\n  from \"Hold\" to \"Wrap\"\n{product}\n"
     + "Columns that were ignored, since no box has their name\n  {text}\n\n"
     + "1 product: 1 assigned, 0 conflicted, 0 uncovered (1 changed)\n"
-  scenarios.run(main.main, autostart: false, () => {
-    write_file("d.txt", "+- A --+\n| Wrap |\n+------+\n")
-    write_file("p.csv", "{header}{cell},A,,,Hold,\n")
+  with_files("+- A --+\n| Wrap |\n+------+\n", "{header}{cell},A,,,Hold,\n", () => {
     expect run_command("d.txt p.csv").stdout.ends_with("  A: Wrap\n{product}\n{ending}")
 
     filled = run_command("--csv d.txt p.csv")

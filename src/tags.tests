@@ -1,6 +1,6 @@
 // Runs the real main with --ignore.
-import server/scenarios { CommandResult, run_command, write_file }
-import ./main
+import server/scenarios { CommandResult, run_command }
+import ./test_helpers/command { refused, with_drawing, with_files }
 
 const two_boxes = """
   +-- Fragile --+  +-- Big --+
@@ -23,14 +23,6 @@ const rules = """
 
 const handling_headings = "handling status,handling instruction,handling reason"
 
-fn with_list(list: Str, scene: fn()) {
-  scenarios.run(main.main, autostart: false, () => {
-    write_file("d.txt", two_boxes)
-    write_file("p.csv", list)
-    scene()
-  })
-}
-
 test "a product is handled and grouped as if it didn't list the ignored tags" with scenarios {
   stdout = """
     {rules}
@@ -46,7 +38,8 @@ test "a product is handled and grouped as if it didn't list the ignored tags" wi
     4 products: 4 assigned, 0 conflicted, 0 uncovered
 
     """
-  with_list("sku,traits\nA,Fragile; Sale; New in\nB,Sale\nC,Fragile\nD,New in; Big\n", () => {
+  list = "sku,traits\nA,Fragile; Sale; New in\nB,Sale\nC,Fragile\nD,New in; Big\n"
+  with_files(two_boxes, list, () => {
     expect run_command(`--ignore "Sale; New in" d.txt p.csv`) == CommandResult { stdout }
   })
 }
@@ -66,12 +59,10 @@ test "a tag is matched whole, and one that isn't named is never ignored" with sc
     4 products: 0 assigned, 0 conflicted, 4 uncovered
 
     """
-  with_list(
-    "sku,traits\nA,Fragil; SALE\nB,Big; Sale item\nC,Fragil\nD,Sale; Fragile; Big\n",
-    () => {
-      expect run_command("--ignore sale d.txt p.csv") == CommandResult { exit_code: 1, stdout }
-    },
-  )
+  list = "sku,traits\nA,Fragil; SALE\nB,Big; Sale item\nC,Fragil\nD,Sale; Fragile; Big\n"
+  with_files(two_boxes, list, () => {
+    expect run_command("--ignore sale d.txt p.csv") == CommandResult { exit_code: 1, stdout }
+  })
 }
 
 test "the tags of several options add up, however they're typed" with scenarios {
@@ -86,7 +77,8 @@ test "the tags of several options add up, however they're typed" with scenarios 
     2 products: 2 assigned, 0 conflicted, 0 uncovered
 
     """
-  with_list("sku,traits\nA,new in|Gi\u{200b}ft|Big\nB,Sale; sale; Fragile\n", () => {
+  list = "sku,traits\nA,new in|Gi\u{200b}ft|Big\nB,Sale; sale; Fragile\n"
+  with_files(two_boxes, list, () => {
     expect run_command(`--ignore " NEW   in ,,Unused|Gift;" --ignore Sale d.txt p.csv`)
       == CommandResult { stdout }
   })
@@ -101,7 +93,8 @@ test "--csv writes the cell as it was, tags and all" with scenarios {
 
     """
   stderr = "3 products: 2 assigned, 0 conflicted, 1 uncovered\n"
-  with_list("sku,traits\nA,\"Sale,  Fragile\"\nB, SALE \nC,Fragile; Sale; Cold\n", () => {
+  list = "sku,traits\nA,\"Sale,  Fragile\"\nB, SALE \nC,Fragile; Sale; Cold\n"
+  with_files(two_boxes, list, () => {
     expect run_command("--csv --ignore Sale d.txt p.csv")
       == CommandResult { exit_code: 1, stdout, stderr }
   })
@@ -123,7 +116,8 @@ test "an ignored tag doesn't make a product changed" with scenarios {
     2 products: 2 assigned, 0 conflicted, 0 uncovered (1 changed)
 
     """
-  with_list("sku,traits,handling instruction\nA,Fragile; Sale,Wrap\nB,Big; Sale,\n", () => {
+  list = "sku,traits,handling instruction\nA,Fragile; Sale,Wrap\nB,Big; Sale,\n"
+  with_files(two_boxes, list, () => {
     expect run_command("--ignore Sale d.txt p.csv") == CommandResult { stdout }
   })
 }
@@ -142,7 +136,7 @@ test "with yes-or-no columns, or no list, there's nothing to ignore" with scenar
 
     """
   tag = each("Sale", "Fragile")
-  with_list("sku,Fragile,Big,Sale\nA,yes,no,yes\n", () => {
+  with_files(two_boxes, "sku,Fragile,Big,Sale\nA,yes,no,yes\n", () => {
     expect run_command("--ignore {tag} d.txt p.csv") == CommandResult { stdout }
     expect run_command("--ignore {tag} d.txt") == CommandResult { stdout: rules }
   })
@@ -163,14 +157,14 @@ test "a later run has to name the tags again" with scenarios {
     1 product: 0 assigned, 0 conflicted, 1 uncovered (1 changed)
 
     """
-  with_list(filled, () => {
+  with_files(two_boxes, filled, () => {
     expect run_command("--csv --ignore Sale d.txt p.csv").stdout == filled
     expect run_command("--csv d.txt p.csv") == CommandResult { exit_code: 1, stdout, stderr }
   })
 }
 
 test "a trait that has a box still counts, even if it's named" with scenarios {
-  with_list("sku,traits\nA,Fragile; Sale\n", () => {
+  with_files(two_boxes, "sku,traits\nA,Fragile; Sale\n", () => {
     expect run_command(`--csv --ignore "Fragile; Sale" d.txt p.csv`).stdout
       == "sku,traits,{handling_headings}\nA,Fragile; Sale,assigned,Wrap,\n"
   })
@@ -178,17 +172,15 @@ test "a trait that has a box still counts, even if it's named" with scenarios {
 
 test "naming a box changes nothing that's printed" with scenarios {
   files = each("d.txt p.csv", "--csv d.txt p.csv")
-  with_list("sku,traits\nA,Fragile\nB,Big\nC,\n", () => {
+  with_files(two_boxes, "sku,traits\nA,Fragile\nB,Big\nC,\n", () => {
     expect run_command("--ignore fragile {files}") == run_command(files)
   })
 }
 
 test "a row with nothing but ignored tags is refused, and not skipped" with scenarios {
-  with_list("sku,traits\n,Sale\n", () => {
-    expect run_command("--ignore Sale d.txt p.csv") == CommandResult {
-      exit_code: 2,
-      stderr: "boxrules: p.csv: line 2: this product has no name\n",
-    }
+  with_files(two_boxes, "sku,traits\n,Sale\n", () => {
+    expect run_command("--ignore Sale d.txt p.csv")
+      == refused("p.csv: line 2: this product has no name")
   })
 }
 
@@ -201,7 +193,7 @@ test "ignoring a tag neither breaks up a box's name nor makes one" {
 }
 
 test "--help describes --ignore" with scenarios {
-  with_list("", () => {
+  with_drawing(two_boxes, () => {
     expect run_command("--help").stdout.contains("--ignore TAGS")
   })
 }

@@ -4,7 +4,7 @@ import csv
 import shlex
 import unicode
 import server/scenarios { CommandResult, run_command, write_file }
-import ./main
+import ./test_helpers/command { with_drawing }
 
 const drawing = """
   +- Fragile -+  +- Big, heavy -+  +- Big, heavy -+
@@ -81,8 +81,7 @@ test "--ignore gives the answers that stripping the tags by hand does" (
   rows = some_rows.filter_map(each => each)
   ignore = given.map(tags => shlex.join(["--ignore", text_of(tags)])).join(" ")
   named = given.flat_map(tags => tags.filter_map(each => each?.tag))
-  scenarios.run(main.main, autostart: false, () => {
-    write_file("d.txt", drawing)
+  with_drawing(drawing, () => {
     write_file("tagged.csv", list_of(rows))
     write_file("stripped.csv", list_of(rows, without: named.filter(tag => not tag.has_box)))
     expect run_command("{ignore} d.txt tagged.csv") == run_command("d.txt stripped.csv")

@@ -1,6 +1,6 @@
 // Runs the real main on lists that have handling columns, or are to get them.
-import server/scenarios { CommandResult, run_command, write_file }
-import ./main
+import server/scenarios { CommandResult, run_command }
+import ./test_helpers/command { refused, with_drawing, with_files }
 
 const two_boxes = """
   +-- Fragile ---+  +-- Big ------+
@@ -26,18 +26,6 @@ const contradictions = """
       "Crate" at line 2, column 20
 
   """
-
-fn with_files(drawing: Str, list: Str, scene: fn()) {
-  scenarios.run(main.main, autostart: false, () => {
-    write_file("d.txt", drawing)
-    write_file("p.csv", list)
-    scene()
-  })
-}
-
-fn refused(message: Str) -> CommandResult {
-  CommandResult { exit_code: 2, stderr: "boxrules: {message}\n" }
-}
 
 test "changed products are grouped by their old and new instructions" with scenarios {
   list = """
@@ -268,7 +256,7 @@ test "--csv prints no rows of a list that's refused" with scenarios {
 }
 
 test "--csv needs a list" with scenarios {
-  with_files(two_boxes, "", () => {
+  with_drawing(two_boxes, () => {
     run = run_command("--csv d.txt")
     expect run.exit_code == 2 and run.stdout.is_empty()
     expect run.stderr.contains("--csv needs a list of products")

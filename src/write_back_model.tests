@@ -1,7 +1,7 @@
 // Runs --csv on generated lists with awkward cells, and compares all that it prints with a slow
 // model's. Then it runs it again on its own output.
 import server/scenarios { CommandResult, run_command, write_file }
-import ./main
+import ./test_helpers/command { with_files }
 
 const drawing = """
   +- Wet -----------+  +- Big -+  +- Big -+
@@ -184,9 +184,7 @@ test "--csv prints what a model does, and the same again from its own output" (s
   changed = products.filter(((row, _)) => row.before.meaning != row.traits.meaning)
   stdout = sheet.expected_list()
   stderr = sheet.expected_summary(if sheet.columns().has(:instruction) { changed } else { none })
-  scenarios.run(main.main, autostart: false, () => {
-    write_file("d.txt", drawing)
-    write_file("p.csv", list)
+  with_files(drawing, list, () => {
     expect run_command("--csv d.txt p.csv") == CommandResult { exit_code: 1, stdout, stderr }
 
     write_file("p.csv", stdout)
