@@ -1,3 +1,6 @@
+import server/scenarios { run_command }
+import ./test_helpers/command { refused, with_drawing }
+
 // Each box as its name, its top left corner and its bottom right corner.
 fn boxes_in(drawing: Str) -> List<Text> {
   find_boxes(Grid(drawing)).map(box => "{box.name} {box.top},{box.left} {box.bottom},{box.right}")
@@ -248,6 +251,22 @@ test "nor are two inner boxes that are flush with their sides" {
     +--------+  +--------+
     """
   expect mistake_in(drawing) == "blank_edge 1,9"
+}
+
+test "an edge can't be blank from its own corner to the next side" with scenarios {
+  drawing = """
+    +-- Fragile -----+
+    | Wrap           |
+    |        +-------+-- Big --+
+    |        | Crate | Lift    |
+    +        +-------+         |
+             |                 |
+             +-----------------+
+    """
+  message = "an edge is blank from here to the next side; draw it in, since boxes can't share an edge or pass behind one another"
+  with_drawing(drawing, () => {
+    expect run_command("d.txt") == refused("d.txt: line 5, column 1: {message}")
+  })
 }
 
 test "a drawing needs a box, and a box needs one name" {

@@ -192,6 +192,27 @@ test "ignoring a tag neither breaks up a box's name nor makes one" {
   expect list.products.map(each => each.undrawn_traits.join(" ")) == ["", "Books"]
 }
 
+test "a reason leaves out the ignored tags, however each product lists the rest" with scenarios {
+  drawing = """
+    +-- Books, rare --+
+    | Insure          |
+    +-----------------+
+    Ship
+    """
+  list =
+    "sku\ttraits\nA\tBooks, rare, Sale\nB\tCold; Wet\nC\twet; Sale; COLD\nD\tBooks, Sale, rare\n"
+  stdout = "sku\ttraits\thandling status\thandling instruction\thandling reason\n"
+    + "A\tBooks, rare, Sale\tassigned\tInsure\t\n"
+    + "B\tCold; Wet\tuncovered\t\tCold and Wet, but not Books, rare: no box is named Cold or Wet\n"
+    + "C\twet; Sale; COLD\tuncovered\t\tCold and Wet, but not Books, rare: no box is named Cold or Wet\n"
+    + "D\tBooks, Sale, rare\tuncovered\t\tBooks, but not Books, rare: no box is named Books\n"
+  stderr = "4 products: 1 assigned, 0 conflicted, 3 uncovered\n"
+  with_files(drawing, list, () => {
+    expect run_command(`--csv --ignore "rare; Sale" d.txt p.csv`)
+      == CommandResult { exit_code: 1, stdout, stderr }
+  })
+}
+
 test "--help describes --ignore" with scenarios {
   with_drawing(two_boxes, () => {
     expect run_command("--help").stdout.contains("--ignore TAGS")

@@ -273,3 +273,17 @@ test "a box with a handling column's name only gets --csv refused" with scenario
       == refused("d.txt: --csv writes a column named {name}, so give that box another name")
   })
 }
+
+test "--csv is refused for a box named Handling reason, though no column has that name"
+    with scenarios {
+  drawing = """
+    +-- Handling reason --+
+    | Hold                |
+    +---------------------+
+    """
+  with_files(drawing, "sku,traits\nA,Handling reason\n", () => {
+    expect run_command("--csv d.txt p.csv") == refused(
+      "d.txt: --csv writes a column named Handling reason, so give that box another name"
+    )
+  })
+}

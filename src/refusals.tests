@@ -1,0 +1,50 @@
+// Which mistake is named, if a drawing has several or one leads to another.
+import server/scenarios { run_command }
+import ./test_helpers/command { refused, with_drawing }
+
+test "a wide gap is named before a paragraph across an outline, even if it's lower" with scenarios {
+  drawing = """
+    +-- Fragile ------------------------+
+    | Do not  +-- Imported --+  Always  |
+    | stack   | Inspect      |  keep    |
+    | or      +--------------+  upright |
+    | freeze                            |
+    +-----------------------------------+
+    Ship    Label
+    today   twice
+    """
+  message =
+    "this may be a second note; put it under the first, or leave at most two blanks before it"
+  with_drawing(drawing, () => {
+    expect run_command("d.txt") == refused("d.txt: line 7, column 9: {message}")
+  })
+}
+
+test "a comment to the left of a box is named, and not the side that it breaks" with scenarios {
+  drawing = """
+          +-- Fragile --+
+    # new | Wrap        |
+          +-------------+
+    Ship
+    """
+  message = "a line that starts with # is all comment, so this part of a box is hidden"
+  with_drawing(drawing, () => {
+    expect run_command("d.txt") == refused("d.txt: line 2, column 7: {message}")
+  })
+}
+
+test "a box that has its lines to itself only needs a blank after each #" with scenarios {
+  drawing = """
+    +-- Fragile --+
+    | Wrap        |
+    +-------------+
+
+    #+-- Old --+
+    #| Hold    |
+    #+---------+
+    """
+  message = "put a blank after # to start a comment, or a word before it; draw boxes with + - |"
+  with_drawing(drawing, () => {
+    expect run_command("d.txt") == refused("d.txt: line 5, column 1: {message}")
+  })
+}
