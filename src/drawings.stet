@@ -1,12 +1,13 @@
 // Reads a drawing: its traits, the regions that its outlines make, and what's typed in each.
 import ./boxes { NamedBox }
-import ./grid { Grid, Point, is_comment }
+import ./comments
+import ./grid { Grid, Point }
 import ./mistakes { Mistake }
 import ./outlines
 import ./spans {
   Span, are_on_one_side, between_outlines, connected_groups, is_covered, is_open_cell,
 }
-import ./spelling { instruction_key, trim_unseen }
+import ./spelling { instruction_key }
 import ./traits { Membership, Trait, is_same_name, membership_at, names_each_once, traits_of }
 
 const max_dashes_in_text = 2        // People type -- for a dash, but any more make a line.
@@ -21,38 +22,24 @@ pub data Region { membership: Membership, instruction: Text?, at: Point }
 pub data Drawing { trait_names: List<Text>, regions: List<Region> }
 
 pub fn read(text: Str) -> Drawing {
-  read_grid(Grid(text)) catch mistake {
+  grid = comments.grid_without_comment_lines(text)
+  read_grid(grid) catch mistake {
     if mistake.problem is :unclear_hash { fail mistake }
-    at = find_hidden_outline(text) else fail mistake
-    fail Mistake { at, problem: :hidden_by_comment }
+    fail comments.find_hidden_outline(text, grid) else mistake
   }
-}
-
-// Finds a box that's whole as it's typed, but has some of its lines in comments.
-fn find_hidden_outline(text: Str) -> Point? {
-  boxes = outlines.find_boxes(Grid(text, shows_comments: true)) catch _ { return none }
-  grid = Grid(text)
-  for box in boxes {
-    side = box.left_side()
-    hidden = side.filter(at => grid.row_width(at.row) == 0)
-    if 0 < hidden.size < side.size { return hidden[0] }
-  }
-
-  none
 }
 
 fn read_grid(grid: Grid) -> Drawing {
   boxes = outlines.find_boxes(grid) catch mistake {
     // A line that was meant as a comment may be what broke the outlines.
-    for row in 0..grid.height() { check_start_of_line(grid, row) }
-    fail mistake
+    fail comments.find_unclear_line(grid) else mistake
   }
 
-  for box in boxes { check_not_set_aside(grid, box) }
+  if comments.find_box_set_aside(grid, boxes) is some(mistake) { fail mistake }
 
   spans = between_outlines(grid, boxes)
   for span in spans {
-    check_no_unclear_hash(grid, boxes, span)
+    if comments.find_unclear_hash(grid, boxes, span) is some(mistake) { fail mistake }
     check_no_stray_line(grid, span)
   }
 
@@ -123,62 +110,19 @@ fn read_region(grid: Grid, boxes: [NamedBox], traits: [Trait], area: [Span]) -> 
   first = typed.first()
     else return Region { membership, instruction: none, at: area[0].first_point() }
 
-  Region { membership, instruction: instruction_in(grid, typed), at: start_of_text(grid, first) }
+  Region { membership, instruction: instruction_in(grid, typed), at: first.start_of_text(grid) }
 }
 
 fn has_instruction(grid: Grid, boxes: [NamedBox], span: Span) -> Bool {
-  text = text_in(grid, span)
-  not text.is_empty() and not (is_comment(text) and is_outside(boxes, span))
+  text = span.words(grid)
+  not text.is_empty() and not comments.is_comment_in(boxes, span, text)
 }
 
 // Lines that follow one another make a paragraph. All of a region's paragraphs apply, and one
 // that's repeated, as in both arms of an L-shaped region, counts once.
 fn instruction_in(grid: Grid, typed: [Span]) -> Text {
-  paragraphs =
-    connected_groups(typed).map(lines => lines.map(line => text_in(grid, line)).join(" "))
+  paragraphs = connected_groups(typed).map(lines => lines.map(line => line.words(grid)).join(" "))
   paragraphs.group_by(each => instruction_key(each)).map((_, repeats) => repeats[0]).join("; ")
-}
-
-fn text_in(grid: Grid, span: Span) -> Text { grid.words(span.row, span.start, span.end) }
-
-// The span must have some text.
-fn start_of_text(grid: Grid, span: Span) -> Point {
-  var at = span.first_point()
-  while grid.is_blank(at) { at = at.right() }
-  at
-}
-
-fn is_outside(boxes: [NamedBox], span: Span) -> Bool {
-  not boxes.any(box => box.contains(span.first_point()))
-}
-
-// Where a comment can start, "#2 only" could be meant as one, or as an instruction.
-fn check_no_unclear_hash(grid: Grid, boxes: [NamedBox], span: Span) {
-  text = grid.words(span.row, span.start, span.end + 1)  // with any outline that follows the #
-  if trim_unseen(text).starts_with("#") and not is_comment(text) and is_outside(boxes, span) {
-    fail Mistake { at: start_of_text(grid, span), problem: :unclear_hash }
-  }
-}
-
-fn check_start_of_line(grid: Grid, row: Int) {
-  check_no_unclear_hash(grid, [], Span { row, start: 0, end: grid.row_width(row) })
-}
-
-// Only a # that starts a line hides a box. Elsewhere, the box would stay in force unnoticed.
-fn check_not_set_aside(grid: Grid, box: NamedBox) {
-  hashes = box.left_side().filter_map(at => hash_before(grid, at))
-  if hashes.size < box.left_side().size { return }
-
-  // A box that has its lines to itself only needs a blank after each #.
-  check_start_of_line(grid, box.top)
-  fail Mistake { at: hashes[0], problem: :set_aside }
-}
-
-// Looks left, past any blanks, and past the second column of a # that's shown as an emoji.
-fn hash_before(grid: Grid, start: Point) -> Point? {
-  var at = start.left()
-  while at.column > 0 and (grid.is_blank(at) or grid.character(at) is none) { at = at.left() }
-  if grid.character(at) == '#' { at } else { none }
 }
 
 // A paragraph's lines are read straight across, which would shuffle two notes that are side by
@@ -191,7 +135,7 @@ fn check_no_wide_gap(grid: Grid, paragraphs: [List<Span>]) {
 
 fn word_after_wide_gap(grid: Grid, line: Span) -> Point? {
   var blanks = 0
-  for column in start_of_text(grid, line).column..min(line.end, grid.row_width(line.row)) {
+  for column in line.start_of_text(grid).column..min(line.end, grid.row_width(line.row)) {
     at = Point { row: line.row, column }
     if not grid.is_blank(at) and blanks > max_blanks_between_words { return at }
     blanks = if grid.is_blank(at) { blanks + 1 } else { 0 }
@@ -203,7 +147,7 @@ fn word_after_wide_gap(grid: Grid, line: Span) -> Point? {
 // Notes on either side of a box would be shuffled too, once a line above or below it joins them.
 fn check_no_outline_in_line(grid: Grid, paragraphs: [List<Span>]) {
   lines = paragraphs.flat_map(paragraph => paragraph.chunks_by(span => span.row))
-  words = lines.filter(line => line.size > 1).map(line => start_of_text(grid, line[1]))
+  words = lines.filter(line => line.size > 1).map(line => line[1].start_of_text(grid))
   if words.min_by(at => (at.row, at.column)) is some(at) {
     fail Mistake { at, problem: :across_outline }
   }

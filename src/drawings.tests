@@ -1,15 +1,4 @@
-// Each region as the names of its boxes, and its instruction.
-fn regions_in(text: Str) -> List<Text> {
-  drawing = read(text)
-  drawing.regions.map(region => {
-    var names = ""
-    for index, name in drawing.trait_names {
-      if region.membership[index] { names.add(name) }
-    }
-
-    "{names}:{region.instruction else ""}"
-  })
-}
+import ./test_helpers/reading { mistake_in, regions_in }
 
 test "an instruction belongs to the boxes around it" {
   text = """
@@ -77,45 +66,11 @@ test "what's left of a deleted emoji isn't an instruction" {
   expect read("+- A -+\n| \u{fe0f}    |\n+-----+").regions[0].instruction is none
 }
 
-test "outside the boxes, # starts a comment" {
-  text = """
-    # +-- Old --+
-    +- A ----+
-    | #2 box |  # since May
-    +--------+
-    """
-  expect regions_in(text) == ["A:#2 box", ":"]
-}
-
-// The problem, and the row and column where it is.
-fn mistake_in(text: Str) -> Text {
-  _ = read(text) catch e { return "{e.problem.name} {e.at.row},{e.at.column}" }
-  "no mistake"
-}
-
-test "a comment's # needs a blank after it, and not an outline" {
-  expect mistake_in("+-A-+  +-B-+\n|   | #|   |\n+---+  +---+") == "unclear_hash 1,6"
-  expect regions_in("+-A-+  +-B-+\n|   |# |  #|#\n+---+  +---+\n#") == ["A:", "B:#", ":"]
-}
-
 test "a # with no blank is named as the mistake, whatever it does to the outlines" {
   expect mistake_in("#2 only") == "unclear_hash 0,0"
   expect mistake_in("+-A-+\n#|   |\n+---+") == "unclear_hash 1,0"
   expect mistake_in("#+-A-+\n#|   |\n#+---+") == "unclear_hash 0,0"
   expect mistake_in("# +-A-+\n##|   |\n# +---+") == "unclear_hash 1,0"
-}
-
-test "a # sets no box aside beside another, whatever blanks follow it" {
-  hash = each("#", "#\t", "#\u{3000}", "#\u{200b} ", "#\u{fe0f} ")
-  expect mistake_in("+-A-+ {hash}+-B-+\n|   | {hash}|   |\n+---+ {hash}+---+") == "set_aside 0,6"
-}
-
-test "a comment's words keep its # from marking the next box" {
-  expect regions_in("+-A-+ # a +-B-+\n|   | # b |   |\n+---+ # c +---+") == ["A:", "B:", ":"]
-}
-
-test "a box drawn with # beside another is refused at its first corner" {
-  expect mistake_in("+-A-+ ##B##\n|   | #   #\n+---+ #   #\n      #####") == "unclear_hash 0,6"
 }
 
 test "a gap is measured in columns, and a tab counts as those that it fills" {
@@ -135,13 +90,6 @@ test "the first wide gap on the page is named, whichever paragraph it's in" {
     +-------+
     """
   expect mistake_in(text) == "wide_gap 2,14"
-}
-
-test "a comment that hides part of a box is named as the mistake" {
-  expect read("    +-A-+\n# x |   |\n    +---+") fails Mistake {
-    at: Point { row: 1, column: 4 },
-    problem: :hidden_by_comment,
-  }
 }
 
 test "a box that's all in comments isn't blamed for another mistake" {

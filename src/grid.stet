@@ -1,6 +1,6 @@
 // Lays a drawing's text out in rows and columns, as an editor with a fixed-width font shows it.
 import unicode
-import ./spelling { looks_blank, single_spaced, trim_unseen }
+import ./spelling { looks_blank, single_spaced }
 
 const tab_width = 8
 
@@ -46,21 +46,16 @@ table stroke_of(character: Char) -> Stroke? {
 // and a wide space by a space.
 pub type Grid { rows: List<List<Str>> }
 
-// A line that starts with a comment becomes a blank row, unless `shows_comments`.
-pub fn Grid.new(text: Str, shows_comments: Bool = false) -> Grid {
+pub fn Grid.new(text: Str) -> Grid { Grid.hiding(text, _ => false) }
+
+// A hidden line becomes a blank row, so that later lines keep their numbers.
+pub fn Grid.hiding(text: Str, is_hidden: fn(Str) -> Bool) -> Grid {
   var rows = List<List<Str>>()
   for line in text.trim_prefix("\u{feff}").lines() {
-    rows.push(if is_comment(line) and not shows_comments { [] } else { cells_of(line) })
+    rows.push(if is_hidden(line) { [] } else { cells_of(line) })
   }
 
   Grid { rows }
-}
-
-// A comment starts with a # that's a word of its own, unlike the one in "#2 only".
-pub fn is_comment(text: Str) -> Bool {
-  rest = trim_unseen(text).strip_prefix("#") else return false
-  next = rest.chars.first_where(each => not unicode.is_default_ignorable(each)) else return true
-  next.is_space()
 }
 
 fn cells_of(line: Str) -> List<Str> {
@@ -106,6 +101,13 @@ pub fn Grid.is_blank(self, at: Point) -> Bool {
 }
 
 pub fn Grid.is_digit(self, at: Point) -> Bool { @cell(at).get(0) is some('0'..='9') }
+
+// Goes right to the first cell that isn't blank. The row must have one.
+pub fn Grid.skip_blanks(self, start: Point) -> Point {
+  var at = start
+  while @is_blank(at) { at = at.right() }
+  at
+}
 
 // Returns the words in columns start..end of a row, with single spaces between them.
 pub fn Grid.words(self, row: Int, start: Int, end: Int) -> Text {

@@ -69,10 +69,4 @@ test "the page is blank beyond the text" {
   expect grid.words(0, -1, 99) == "+"
 }
 
-test "a comment is a blank row, so later lines keep their numbers" {
-  grid = Grid("\u{feff} # +--+\n|")
-  expect grid.row_width(0) == 0
-  expect grid.stroke(Point { row: 1, column: 0 }) == :vertical
-}
-
 expect Point { row: 0, column: 4 }.describe() == "line 1, column 5"

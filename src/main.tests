@@ -283,17 +283,6 @@ test "a drawing that can't be read is refused" with scenarios {
   })
 }
 
-test "text that starts with # is refused, and not dropped as a comment" with scenarios {
-  message = "put a blank after # to start a comment, or a word before it; draw boxes with + - |"
-  with_drawing("{fragile_box}Ship in carton\n#2 only\n", () => {
-    expect run_command("d.txt") == refused("d.txt: line 5, column 1: {message}")
-
-    write_file("d.txt", "{fragile_box}Ship\n\n### Hazmat ####\n# Ground only #\n###############\n")
-    write_file("p.csv", "sku,Fragile,Hazmat\nA,no,yes\n")
-    expect run_command("d.txt p.csv") == refused("d.txt: line 6, column 1: {message}")
-  })
-}
-
 test "two notes side by side are refused, and not shuffled together" with scenarios {
   drawing = """
     +-- Fragile ---------+
@@ -344,55 +333,6 @@ test "notes on either side of a box are refused if a line joins them" with scena
   message = "this paragraph has words on both sides of an outline; move these, or put a blank line between the notes"
   with_files(drawing, "name,traits\nMug,Fragile\n", () => {
     expect run_command("d.txt p.csv") == refused("d.txt: line 2, column 29: {message}")
-  })
-}
-
-test "a box that's set aside on another's lines is refused, and not left in force" with scenarios {
-  inside = """
-    +-- Fragile ----------------+
-    | Bubble wrap               |
-    |                           |
-    |   # +-- Sale ----+        |
-    |   # | Send as is |        |
-    |   # +------------+        |
-    +---------------------------+
-    """
-  beside = """
-    +-- Fragile --+   # +-- Sale ----+
-    | Bubble wrap |   # | Send as is |
-    +-------------+   # +------------+
-    """
-  (drawing, place) = each((inside, "line 4, column 5"), (beside, "line 1, column 19"))
-  message = "# can't set a box aside here; delete the box, or move it to lines of its own"
-  list = "name,traits\nMug,Fragile\nVase,Fragile;Sale\nTowel,Sale\n"
-  with_files(drawing, list, () => {
-    expect run_command("d.txt p.csv") == refused("d.txt: {place}: {message}")
-  })
-}
-
-test "a line is a comment even with an invisible character before its #" with scenarios {
-  old_box = "\u{200b}# +-- Old --+\n\u{200e}# | Hold    |\n\u{200b}# +---------+\n"
-  stdout = """
-    Rules
-      If a product is Fragile:
-        Wrap
-      If a product is not Fragile:
-        Ship
-
-    Assigned products
-      Fragile: Wrap
-        Mug (line 2)
-
-    Uncovered products
-      Old, but not Fragile: no box is named Old
-        Towel (line 3)
-
-    2 products: 1 assigned, 0 conflicted, 1 uncovered
-
-    """
-  drawing = "{fragile_box}Ship\n\n\u{feff}# ===== Set aside =====\n{old_box}"
-  with_files(drawing, "name,traits\nMug,Fragile\nTowel,Old\n", () => {
-    expect run_command("d.txt p.csv") == CommandResult { exit_code: 1, stdout }
   })
 }
 
@@ -454,32 +394,6 @@ test "a box drawn with stars is refused, and not read as an instruction" with sc
   with_drawing(drawing, () => {
     expect run_command("d.txt") == refused("d.txt: line 6, column 4: {message}")
   })
-}
-
-test "hashes, marks and spacing that can't be misread are left alone" with scenarios {
-  drawing = """
-    # Policy     for May ........
-    #
-    # +-- Old --+
-    # | Hold    |
-    # +---------+
-    +-- Fragile ----------------+
-    | #3 carton.  **Urgent**    |  # since     May
-    | Wait...  then tape        |
-    |                           |
-    | Label        twice        |
-    +---------------------------+
-    Ship in carton #2
-    """
-  stdout = """
-    Rules
-      If a product is Fragile:
-        #3 carton. **Urgent** Wait... then tape; Label twice
-      If a product is not Fragile:
-        Ship in carton #2
-
-    """
-  with_drawing(drawing, () => { expect run_command("d.txt") == CommandResult { stdout } })
 }
 
 test "a file that isn't UTF-8 is refused with the line that shows it" with scenarios {

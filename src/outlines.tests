@@ -1,14 +1,10 @@
 import server/scenarios { run_command }
 import ./test_helpers/command { refused, with_drawing }
+import ./test_helpers/reading { mistake_in }
 
 // Each box as its name, its top left corner and its bottom right corner.
 fn boxes_in(drawing: Str) -> List<Text> {
   find_boxes(Grid(drawing)).map(box => "{box.name} {box.top},{box.left} {box.bottom},{box.right}")
-}
-
-fn mistake_in(drawing: Str) -> Text {
-  _ = find_boxes(Grid(drawing)) catch e { return "{e.problem.name} {e.at.row},{e.at.column}" }
-  "no mistake"
 }
 
 test "an overlap isn't a box, however the crossings are drawn" {

@@ -9,6 +9,11 @@ pub data Span { row: Int, start: Int, end: Int }
 
 pub fn Span.first_point(self) -> Point { Point { row: @row, column: @start } }
 
+pub fn Span.words(self, grid: Grid) -> Text { grid.words(@row, @start, @end) }
+
+// The span must have some text.
+pub fn Span.start_of_text(self, grid: Grid) -> Point { grid.skip_blanks(@first_point()) }
+
 pub spec fn Span.covers(self, at: Point) -> Bool { at.row == @row and @start <= at.column < @end }
 
 spec fn Span.overlaps(self, other: Span) -> Bool {
