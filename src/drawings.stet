@@ -2,17 +2,15 @@
 import ./boxes { NamedBox }
 import ./comments
 import ./grid { Grid, Point }
-import ./mistakes { Mistake }
 import ./outlines
+import ./paragraphs {
+  find_line_across_outline, find_wide_gap, instruction_in, paragraphs_of, typed_spans,
+}
 import ./spans {
   Span, are_on_one_side, between_outlines, connected_groups, is_covered, is_open_cell,
 }
-import ./spelling { instruction_key }
+import ./stray_lines { find_stray_line }
 import ./traits { Membership, Trait, is_same_name, membership_at, names_each_once, traits_of }
-
-const max_dashes_in_text = 2        // People type -- for a dash, but any more make a line.
-const max_marks_in_text = 3         // People type "Wait...", but any more make a line.
-const max_blanks_between_words = 2  // Any more may set two notes apart.
 
 // A connected part of the page that no outline crosses. `at` is where its instruction starts, or
 // its first cell if it's blank.
@@ -40,12 +38,12 @@ fn read_grid(grid: Grid) -> Drawing {
   spans = between_outlines(grid, boxes)
   for span in spans {
     if comments.find_unclear_hash(grid, boxes, span) is some(mistake) { fail mistake }
-    check_no_stray_line(grid, span)
+    if find_stray_line(grid, span) is some(mistake) { fail mistake }
   }
 
-  paragraphs = connected_groups(spans.filter(span => has_instruction(grid, boxes, span)))
-  check_no_wide_gap(grid, paragraphs)
-  check_no_outline_in_line(grid, paragraphs)
+  paragraphs = paragraphs_of(typed_spans(grid, boxes, spans))
+  if find_wide_gap(grid, paragraphs) is some(mistake) { fail mistake }
+  if find_line_across_outline(grid, paragraphs) is some(mistake) { fail mistake }
 
   var areas = connected_groups(spans)
   surroundings = areas.remove(0)
@@ -106,85 +104,9 @@ fn read_region(grid: Grid, boxes: [NamedBox], traits: [Trait], area: [Span]) -> 
   claim result.membership == membership_at(traits, area[0].first_point())
 
   membership = membership_at(traits, area[0].first_point())
-  typed = area.filter(span => has_instruction(grid, boxes, span))
+  typed = typed_spans(grid, boxes, area)
   first = typed.first()
     else return Region { membership, instruction: none, at: area[0].first_point() }
 
   Region { membership, instruction: instruction_in(grid, typed), at: first.start_of_text(grid) }
-}
-
-fn has_instruction(grid: Grid, boxes: [NamedBox], span: Span) -> Bool {
-  text = span.words(grid)
-  not text.is_empty() and not comments.is_comment_in(boxes, span, text)
-}
-
-// Lines that follow one another make a paragraph. All of a region's paragraphs apply, and one
-// that's repeated, as in both arms of an L-shaped region, counts once.
-fn instruction_in(grid: Grid, typed: [Span]) -> Text {
-  paragraphs = connected_groups(typed).map(lines => lines.map(line => line.words(grid)).join(" "))
-  paragraphs.group_by(each => instruction_key(each)).map((_, repeats) => repeats[0]).join("; ")
-}
-
-// A paragraph's lines are read straight across, which would shuffle two notes that are side by
-// side, or the columns of a table.
-fn check_no_wide_gap(grid: Grid, paragraphs: [List<Span>]) {
-  lines = paragraphs.filter(paragraph => paragraph.size > 1).flat_map(each => each)
-  words = lines.filter_map(line => word_after_wide_gap(grid, line))
-  if words.min_by(at => (at.row, at.column)) is some(at) { fail Mistake { at, problem: :wide_gap } }
-}
-
-fn word_after_wide_gap(grid: Grid, line: Span) -> Point? {
-  var blanks = 0
-  for column in line.start_of_text(grid).column..min(line.end, grid.row_width(line.row)) {
-    at = Point { row: line.row, column }
-    if not grid.is_blank(at) and blanks > max_blanks_between_words { return at }
-    blanks = if grid.is_blank(at) { blanks + 1 } else { 0 }
-  }
-
-  none
-}
-
-// Notes on either side of a box would be shuffled too, once a line above or below it joins them.
-fn check_no_outline_in_line(grid: Grid, paragraphs: [List<Span>]) {
-  lines = paragraphs.flat_map(paragraph => paragraph.chunks_by(span => span.row))
-  words = lines.filter(line => line.size > 1).map(line => line[1].start_of_text(grid))
-  if words.min_by(at => (at.row, at.column)) is some(at) {
-    fail Mistake { at, problem: :across_outline }
-  }
-}
-
-// What's left of a damaged box mustn't pass for an instruction, and nor must a box of stars.
-fn check_no_stray_line(grid: Grid, span: Span) {
-  var dashes = 0, loose_dashes = 0  // those in a row, and those of a dashed line
-  var marks = 0                     // how many of the same one are in a row
-  for column in span.start..min(span.end, grid.row_width(span.row)) {
-    at = Point { row: span.row, column }
-    stroke = grid.stroke(at)
-    dashes = if stroke == :horizontal { dashes + 1 } else { 0 }
-    if not grid.is_blank(at) {
-      loose_dashes = if is_loose_dash(grid, at) { loose_dashes + 1 } else { 0 }
-    }
-
-    if max(dashes, loose_dashes) > max_dashes_in_text
-        or stroke is not (none | some(:horizontal | :plus)) {
-      fail Mistake { at, problem: :stray_line }
-    }
-
-    marks = if repeats_a_mark(grid, at) { marks + 1 } else { 1 }
-    if marks > max_marks_in_text { fail Mistake { at, problem: :stray_marks } }
-  }
-}
-
-// People draw lines with these marks, though no outline is read from them.
-fn repeats_a_mark(grid: Grid, at: Point) -> Bool {
-  mark = grid.character(at)
-  mark is some('*' | '~' | '_' | '.' | '#') and mark == grid.character(at.left())
-}
-
-// Whether it's a dash that touches no word, unlike the last one in "Keep cold -- -18 C".
-fn is_loose_dash(grid: Grid, at: Point) -> Bool {
-  grid.stroke(at) == :horizontal
-    and [at.left(), at.right()].all(
-      beside => grid.is_blank(beside) or grid.stroke(beside) is not none
-    )
 }

@@ -283,59 +283,6 @@ test "a drawing that can't be read is refused" with scenarios {
   })
 }
 
-test "two notes side by side are refused, and not shuffled together" with scenarios {
-  drawing = """
-    +-- Fragile ---------+
-    | Do not     Keep    |
-    | stack      upright |
-    +--------------------+
-    Ship
-    """
-  message =
-    "this may be a second note; put it under the first, or leave at most two blanks before it"
-  with_drawing(drawing, () => {
-    expect run_command("d.txt") == refused("d.txt: line 2, column 14: {message}")
-  })
-}
-
-test "notes side by side are read apart if an outline is between them" with scenarios {
-  drawing = """
-    +-- Fragile -----------------+
-    | Wrap   +-- Cold --+  Tag   |
-    | well   | Chill    |  twice |
-    |        +----------+        |
-    |                            |
-    +----------------------------+
-    Ship
-    """
-  stdout = """
-    Rules
-      If a product is Fragile, but not Cold:
-        Wrap well; Tag twice
-      If a product is Fragile and Cold:
-        Chill
-      If a product is neither Fragile nor Cold:
-        Ship
-
-    """
-  with_drawing(drawing, () => { expect run_command("d.txt") == CommandResult { stdout } })
-}
-
-test "notes on either side of a box are refused if a line joins them" with scenarios {
-  drawing = """
-    +-- Fragile ------------------------+
-    | Do not  +-- Imported --+  Always  |
-    | stack   | Inspect      |  keep    |
-    | or      +--------------+  upright |
-    | freeze                            |
-    +-----------------------------------+
-    """
-  message = "this paragraph has words on both sides of an outline; move these, or put a blank line between the notes"
-  with_files(drawing, "name,traits\nMug,Fragile\n", () => {
-    expect run_command("d.txt p.csv") == refused("d.txt: line 2, column 29: {message}")
-  })
-}
-
 test "two boxes against the sides of a third are refused, and not read as one" with scenarios {
   drawing = """
               +- Fragile -+
@@ -385,14 +332,6 @@ test "a dashed edge may still cross another box" with scenarios {
   list = "name,traits\nSofa,Big\nFreezer,Big;Cold\n"
   with_files(drawing, list, () => {
     expect run_command("d.txt p.csv") == CommandResult { stdout }
-  })
-}
-
-test "a box drawn with stars is refused, and not read as an instruction" with scenarios {
-  message = "this line isn't part of a closed box; draw boxes with + - |, or type at most three of these in a row"
-  drawing = "{fragile_box}Ship\n\n**** Hazmat ****\n* Ground only  *\n****************\n"
-  with_drawing(drawing, () => {
-    expect run_command("d.txt") == refused("d.txt: line 6, column 4: {message}")
   })
 }
 

@@ -23,3 +23,8 @@ pub table Problem    | message: Str {
 }
 
 pub data Mistake { at: Point, problem: Problem }
+
+// Of several places that have a problem, names the first in reading order.
+pub fn first_on_page(places: [Point], problem: Problem) -> Mistake? {
+  Mistake { at: try places.min_by(at => (at.row, at.column)), problem }
+}

@@ -1,6 +1,9 @@
 // Which mistake is named, if a drawing has several or one leads to another.
 import server/scenarios { run_command }
+import ./drawings
+import ./mistakes { Mistake }
 import ./test_helpers/command { refused, with_drawing }
+import ./test_helpers/reading { mistake_in }
 
 test "a wide gap is named before a paragraph across an outline, even if it's lower" with scenarios {
   drawing = """
@@ -47,4 +50,18 @@ test "a box that has its lines to itself only needs a blank after each #" with s
   with_drawing(drawing, () => {
     expect run_command("d.txt") == refused("d.txt: line 5, column 1: {message}")
   })
+}
+
+test "a # with no blank is named as the mistake, whatever it does to the outlines" {
+  expect mistake_in("#2 only") == "unclear_hash 0,0"
+  expect mistake_in("+-A-+\n#|   |\n+---+") == "unclear_hash 1,0"
+  expect mistake_in("#+-A-+\n#|   |\n#+---+") == "unclear_hash 0,0"
+  expect mistake_in("# +-A-+\n##|   |\n# +---+") == "unclear_hash 1,0"
+}
+
+test "a box that's all in comments isn't blamed for another mistake" {
+  expect drawings.read("# +-A-+\n# |   |\n# +---+\n+-B-+\n| | |\n+---+") fails Mistake {
+    problem: :stray_line,
+    ..,
+  }
 }
