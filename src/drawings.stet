@@ -1,15 +1,13 @@
 // Reads a drawing: its traits, the regions that its outlines make, and what's typed in each.
 import ./boxes { NamedBox }
-import ./comments
+import ./comments { grid_without_comment_lines }
 import ./grid { Grid, Point }
 import ./outlines
-import ./paragraphs {
-  find_line_across_outline, find_wide_gap, instruction_in, paragraphs_of, typed_spans,
-}
+import ./paragraphs { instruction_in, typed_spans }
+import ./refusals
 import ./spans {
   Span, are_on_one_side, between_outlines, connected_groups, is_covered, is_open_cell,
 }
-import ./stray_lines { find_stray_line }
 import ./traits { Membership, Trait, is_same_name, membership_at, names_each_once, traits_of }
 
 // A connected part of the page that no outline crosses. `at` is where its instruction starts, or
@@ -20,31 +18,16 @@ pub data Region { membership: Membership, instruction: Text?, at: Point }
 pub data Drawing { trait_names: List<Text>, regions: List<Region> }
 
 pub fn read(text: Str) -> Drawing {
-  grid = comments.grid_without_comment_lines(text)
-  read_grid(grid) catch mistake {
-    if mistake.problem is :unclear_hash { fail mistake }
-    fail comments.find_hidden_outline(text, grid) else mistake
+  grid = grid_without_comment_lines(text)
+  boxes = outlines.find_boxes(grid) catch broken {
+    fail refusals.for_broken_outline(text, grid, broken)
   }
-}
-
-fn read_grid(grid: Grid) -> Drawing {
-  boxes = outlines.find_boxes(grid) catch mistake {
-    // A line that was meant as a comment may be what broke the outlines.
-    fail comments.find_unclear_line(grid) else mistake
-  }
-
-  if comments.find_box_set_aside(grid, boxes) is some(mistake) { fail mistake }
 
   spans = between_outlines(grid, boxes)
-  for span in spans {
-    if comments.find_unclear_hash(grid, boxes, span) is some(mistake) { fail mistake }
-    if find_stray_line(grid, span) is some(mistake) { fail mistake }
-  }
+  if refusals.for_whole_outlines(text, grid, boxes, spans) is some(mistake) { fail mistake }
 
-  paragraphs = paragraphs_of(typed_spans(grid, boxes, spans))
-  if find_wide_gap(grid, paragraphs) is some(mistake) { fail mistake }
-  if find_line_across_outline(grid, paragraphs) is some(mistake) { fail mistake }
-
+  // The first span is the margin above the page, which no box can reach. So the first area is the
+  // one around all the boxes.
   var areas = connected_groups(spans)
   surroundings = areas.remove(0)
   areas.push(surroundings)

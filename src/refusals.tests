@@ -1,7 +1,6 @@
 // Which mistake is named, if a drawing has several or one leads to another.
 import server/scenarios { run_command }
 import ./drawings
-import ./mistakes { Mistake }
 import ./test_helpers/command { refused, with_drawing }
 import ./test_helpers/reading { mistake_in }
 
@@ -64,4 +63,24 @@ test "a box that's all in comments isn't blamed for another mistake" {
     problem: :stray_line,
     ..,
   }
+}
+
+test "a box that's set aside is named before a stray line, and that before a wide gap" {
+  gap = "a   b\nc\n"
+  stray_line = "-----\n"
+  set_aside = "+-A-+ # +-B-+\n|   | # |   |\n+---+ # +---+\n"
+  expect mistake_in(gap + stray_line + set_aside) == "set_aside 3,6"
+  expect mistake_in(gap + stray_line + set_aside.replace("#", " ")) == "stray_line 2,2"
+}
+
+test "of a stray line and an unclear #, the one that's higher on the page is named" {
+  box = "+-A-+\n|   |\n+---+\n"
+  expect mistake_in("{box}-----\n#2") == "stray_line 3,2"
+  expect mistake_in("{box}#2\n-----") == "unclear_hash 3,0"
+}
+
+test "a box whose top is hidden is named before any mistake but an unclear #" {
+  boxes = "+-A-+\n|   |\n+---+\n# ┌─B─┐\n  │   │\n  └───┘"
+  expect mistake_in("-----\n{boxes}") == "hidden_by_comment 4,2"
+  expect mistake_in("#2\n{boxes}") == "unclear_hash 0,0"
 }
