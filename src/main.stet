@@ -5,8 +5,9 @@ import system
 import ./drawings { Drawing }
 import ./handling { is_handling_heading }
 import ./products { ProductList }
-import ./report { Report, handlings_of }
+import ./report { Report }
 import ./tags { ignore_tags, lacks_only_named }
+import ./write_back { handlings_of }
 
 // Reads a drawing of overlapping boxes, writes its rules in plain words, and applies them to
 // products.

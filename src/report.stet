@@ -2,12 +2,12 @@
 import printf
 import ./audit { Audit, Outcome, has_no_place, outcomes_in_order }
 import ./drawings { Drawing, Region }
-import ./handling { Handling }
-import ./policy { Verdict, has_contradiction }
+import ./policy { has_contradiction }
+import ./product_groups { explain, group_by_traits, has_same_traits }
 import ./products { Product, ProductList }
-import ./spelling { instruction_key, key_of, on_one_line, single_spaced }
+import ./spelling { instruction_key, on_one_line, single_spaced }
 import ./traits { Membership }
-import ./wording { condition, listed }
+import ./wording { condition }
 
 // A heading, and the lines that are indented under it.
 data Entry { heading: Text, details: List<Text> }
@@ -198,45 +198,6 @@ fn product_entries(drawing: Drawing, outcomes: [Outcome]) -> List<Entry> {
   entries
 }
 
-fn group_by_traits(outcomes: [Outcome]) -> List<List<Outcome>> {
-  claim is_permutation(result.flat_map(group => group), outcomes)
-  claim every group in result {
-    group.size > 0
-      and group == outcomes.filter(each => has_same_traits(each.product, group[0].product))
-  }
-
-  by_traits = outcomes.group_by(each => (each.product.membership, undrawn_keys(each.product)))
-  spec joined = by_traits.values().flat_map(group => group)
-  prove every one: Outcome { joined.count_of(one) == outcomes.count_of(one) } by {
-    sum_by_groups(
-      outcomes,
-      each => (each.product.membership, undrawn_keys(each.product)),
-      by_traits,
-      each => Int(identical(each, one)),
-    )
-    sum_by_pieces(joined, by_traits.values(), each => Int(identical(each, one)))
-  }
-
-  // This moves the groups, where values() would copy every product.
-  spec values = by_traits.values()
-  var groups = List<List<Outcome>>()
-  pairs = by_traits.into_list()
-  for (_, group) in take pairs { groups.push(group) }
-  prove identical(groups, values)
-  groups
-}
-
-fn undrawn_keys(product: Product) -> List<Text> {
-  // Neither the order of the traits counts, nor how they're typed.
-  claim result.is_sorted() and is_permutation(result, product.undrawn_traits.map(key_of))
-
-  product.undrawn_traits.map(key_of).sorted()
-}
-
-spec fn has_same_traits(one: Product, other: Product) -> Bool {
-  one.membership == other.membership and undrawn_keys(one) == undrawn_keys(other)
-}
-
 fn changed_outcomes(drawing: Drawing, list: ProductList) -> List<Outcome> {
   // A product has changed just when its old instruction isn't the one that --csv would write.
   claim if list.has_old_instructions {
@@ -298,73 +259,6 @@ fn quoted(instruction: Str) -> Text {
 }
 
 fn label(product: Product) -> Text { "{on_one_line(product.name)} (line {product.line})" }
-
-fn explain(drawing: Drawing, outcome: Outcome) -> Text {
-  membership = outcome.product.membership
-  undrawn = outcome.product.undrawn_traits
-  reason: Text = match outcome.verdict {
-    :assigned(instruction) => instruction
-    :conflicted => "its regions contradict each other"
-    :uncovered if not undrawn.is_empty() => "no box is named {listed(undrawn, "or")}"
-    :uncovered if drawing.regions.any(each => each.membership == membership) =>
-      "its region is blank"
-    :uncovered => "the drawing has no such region"
-  }
-
-  "{condition(drawing.trait_names + undrawn, membership + undrawn.map(_ => true))}: {reason}"
-}
-
-spec fn shows_verdict(handling: Handling, verdict: Verdict) -> Bool {
-  match verdict {
-    :assigned(instruction) => handling.status == "assigned"
-      and handling.instruction == instruction
-      and handling.reason == ""
-    :conflicted => handling.status == "conflicted" and handling.instruction == ""
-    :uncovered => handling.status == "uncovered" and handling.instruction == ""
-  }
-}
-
-// Returns what each product's handling columns should hold, in the list's order.
-pub fn handlings_of(drawing: Drawing, products: [Product]) -> List<Handling> {
-  spec outcomes = outcomes_in_order(drawing.regions, products)
-  claim result.size == products.size
-    and every index in 0..products.size { shows_verdict(result[index], outcomes[index].verdict) }
-
-  // Whatever a product was given before, all that it can be given now is typed for its own traits.
-  claim every index in 0..products.size {
-    result[index].instruction == "" or any region in drawing.regions {
-      region.membership == products[index].membership
-        and region.instruction == result[index].instruction
-    }
-  }
-
-  var headings = Map<(Membership, List<Text>), Text>(), handlings = List<Handling>()
-  for outcome in outcomes_in_order(drawing.regions, products) {
-    handlings.push(match outcome.verdict {
-      :assigned(instruction) => Handling { status: "assigned", instruction }
-      :conflicted => Handling {
-        status: "conflicted",
-        reason: heading_of(drawing, outcome, edit headings),
-      }
-      :uncovered => Handling {
-        status: "uncovered",
-        reason: heading_of(drawing, outcome, edit headings),
-      }
-    })
-  }
-
-  handlings
-}
-
-// As in the report, the first product with some traits decides how they're spelled and ordered.
-fn heading_of(
-  drawing: Drawing,
-  outcome: Outcome,
-  edit earlier: Map<(Membership, List<Text>), Text>,
-) -> Text {
-  traits = (copy outcome.product.membership, undrawn_keys(outcome.product))
-  earlier.get_or_insert_by(traits, () => printf.replace_control_chars(explain(drawing, outcome)))
-}
 
 pub fn Report.text(self) -> Text {
   var text = ""
