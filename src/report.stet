@@ -1,11 +1,12 @@
-// Writes what was found, as sections with blank lines between them.
+// Lays out the report: which entries each section has, and how the sections are written.
 import printf
-import ./audit { Audit, Outcome, has_no_place, outcomes_in_order }
+import ./audit { Audit, Outcome, has_no_place }
+import ./changes { change_keys, changed_outcomes }
 import ./drawings { Drawing, Region }
 import ./policy { has_contradiction }
 import ./product_groups { explain, group_by_traits, has_same_traits }
 import ./products { Product, ProductList }
-import ./spelling { instruction_key, on_one_line, single_spaced }
+import ./spelling { on_one_line, single_spaced }
 import ./traits { Membership }
 import ./wording { condition }
 
@@ -196,36 +197,6 @@ fn product_entries(drawing: Drawing, outcomes: [Outcome]) -> List<Entry> {
 
   prove outcomes.map(each => each.product).map(label) == outcomes.map(each => label(each.product))
   entries
-}
-
-fn changed_outcomes(drawing: Drawing, list: ProductList) -> List<Outcome> {
-  // A product has changed just when its old instruction isn't the one that --csv would write.
-  claim if list.has_old_instructions {
-    result == outcomes_in_order(drawing.regions, list.products).filter(each => match each.verdict {
-      :assigned(instruction) =>
-        instruction_key(each.product.old_instruction) != instruction_key(instruction)
-      else => instruction_key(each.product.old_instruction) != instruction_key("")
-    })
-  } else {
-    result.is_empty()
-  }
-
-  if not list.has_old_instructions { return [] }
-  outcomes_in_order(drawing.regions, list.products).filter(has_changed)
-}
-
-fn has_changed(outcome: Outcome) -> Bool {
-  (before, after) = change_keys(outcome)
-  before != after
-}
-
-fn change_keys(outcome: Outcome) -> (Text, Text) {
-  // Two changes are the same just when their old instructions are, and their new ones are.
-  claim result.0 == instruction_key(outcome.product.old_instruction)
-  claim result.1
-    == if outcome.verdict is :assigned(now) { instruction_key(now) } else { instruction_key("") }
-
-  (instruction_key(outcome.product.old_instruction), instruction_key(outcome.verdict.instruction()))
 }
 
 // Products with the same old and new instructions share a heading, whatever their traits.
