@@ -1,6 +1,7 @@
-// These tests run the real main on a simulated machine.
+// Runs the real main on the files in examples/, and on files that it can't read. The examples of
+// each rule are in the tests of the module that has the rule.
 import server/scenarios { CommandResult, run_command, start_command, write_file }
-import ./test_helpers/command { fragile_box, refused, with_drawing, with_files }
+import ./test_helpers/command { refused, with_drawing, with_files }
 
 const handling_drawing: Str = embed "../examples/handling.txt"
 const contradiction: Str = embed "../examples/contradiction.txt"
@@ -52,85 +53,6 @@ test "a drawing's rules are written in plain words" with scenarios {
 test "a contradiction is reported with both of its places" with scenarios {
   with_drawing(contradiction, () => {
     expect run_command("d.txt") == CommandResult { exit_code: 1, stdout: contradiction_rules }
-  })
-}
-
-test "a contradiction's places are all listed, even those that agree" with scenarios {
-  drawing = """
-    +- A --+ +- A --+ +- a --+ +- A --+
-    | Wrap | |      | | Tag  | | wrap | Ship
-    +------+ +------+ +------+ +------+
-    """
-  stdout = """
-    Rules
-      If a product is not A:
-        Ship
-
-    Contradictions
-      If a product is A:
-        "Wrap" at line 2, column 3
-        "Tag" at line 2, column 21
-        "wrap" at line 2, column 30
-
-    """
-  with_drawing(drawing, () => {
-    expect run_command("d.txt") == CommandResult { exit_code: 1, stdout }
-  })
-}
-
-test "a line may be wrapped after a hyphen, or in Chinese, but not in a number" with scenarios {
-  drawing = """
-    +-- Big ----------+  +-- Big ------+
-    | Two-person lift |  | Two-        |
-    |                 |  | person lift |
-    +-----------------+  +-------------+
-
-    +-- Fragile ------+  +-- Fragile --+
-    | 用气泡膜包装    |  | 用气泡      |
-    |                 |  | 膜包装      |
-    +-----------------+  +-------------+
-
-    +-- Cold ---------+  +-- Cold -----+
-    | Add 25 kg bags  |  | Add 2       |
-    |                 |  | 5 kg bags   |
-    +-----------------+  +-------------+
-    Ship
-    """
-  list = """
-    name,traits,handling instruction
-    Sofa,Big,Two- person lift
-    Mug,Fragile,用气泡 膜包装
-    Fish,Cold,
-    """
-  stdout = """
-    Rules
-      If a product is Big, but neither Fragile nor Cold:
-        Two-person lift
-      If a product is Fragile, but neither Big nor Cold:
-        用气泡膜包装
-      If a product is neither Big, Fragile nor Cold:
-        Ship
-
-    Contradictions
-      If a product is Cold, but neither Big nor Fragile:
-        "Add 25 kg bags" at line 12, column 3
-        "Add 2 5 kg bags" at line 12, column 24
-
-    Assigned products
-      Big, but neither Fragile nor Cold: Two-person lift
-        Sofa (line 2)
-      Fragile, but neither Big nor Cold: 用气泡膜包装
-        Mug (line 3)
-
-    Conflicted products
-      Cold, but neither Big nor Fragile: its regions contradict each other
-        Fish (line 4)
-
-    3 products: 2 assigned, 1 conflicted, 0 uncovered (0 changed)
-
-    """
-  with_files(drawing, list, () => {
-    expect run_command("d.txt p.csv") == CommandResult { exit_code: 1, stdout }
   })
 }
 
@@ -187,90 +109,9 @@ test "a product that isn't assigned comes with the reason" with scenarios {
   })
 }
 
-test "products with the same traits share a heading, however they list them" with scenarios {
-  list = "name,traits\nBrie,Cold; Wet\nCod,wet; COLD\n"
-  with_files(handling_drawing, list, () => {
-    expect run_command("d.txt p.csv").stdout.contains("Wet\n    Brie (line 2)\n    Cod (line 3)\n")
-  })
-}
-
-test "a product's name can't add a line to the report, or control the terminal" with scenarios {
-  list = "name,traits\n\"Mug\n\u{1b}[2J\",Fragile\n"
-  with_files(handling_drawing, list, () => {
-    run = run_command("d.txt p.csv")
-    expect run.exit_code == 0
-    expect run.stdout.contains("    Mug \u{fffd}[2J (line 2)\n\n1 product: 1 assigned,")
-  })
-}
-
-test "a name or a heading of several lines is shown on one" with scenarios {
-  list = "name,\"unit\nprice\",traits\n"
-    + "\"Stoneware mug\nset of 4\",9,Fragile\n"
-    + "\"Vase \r\n\r\n\tblue\",5,Fragile\n"
-    + "Towel\u{1b},2,\n"
-  stdout = """
-    Rules
-      If a product is Fragile:
-        Wrap
-      If a product is not Fragile:
-        Ship
-
-    Assigned products
-      Fragile: Wrap
-        Stoneware mug set of 4 (line 3)
-        Vase blue (line 5)
-      not Fragile: Ship
-        Towel\u{fffd} (line 8)
-
-    Columns that were ignored, since no box has their name
-      unit price
-
-    3 products: 3 assigned, 0 conflicted, 0 uncovered
-
-    """
-  with_files("{fragile_box}Ship\n", list, () => {
-    expect run_command("d.txt p.csv") == CommandResult { stdout }
-  })
-}
-
 test "a list that can't be read is refused, with no partial report" with scenarios {
   with_files(handling_drawing, "name,traits\nMug,Fragile\nSofa\n", () => {
     expect run_command("d.txt p.csv") == refused("p.csv: line 3: expected 2 cells, but found 1")
-  })
-}
-
-test "an inch mark in a name needs no quotes" with scenarios {
-  list = """
-    sku,name,Fragile
-    A,12" plate,yes
-    B,"Tray, 9"" wide",no
-    C,8" x 10" frame,yes
-    D,Ruler 6",no
-
-    """
-  stdout = """
-    Rules
-      If a product is Fragile:
-        Wrap
-      If a product is not Fragile:
-        Ship
-
-    Assigned products
-      Fragile: Wrap
-        A 12" plate (line 2)
-        C 8" x 10" frame (line 4)
-      not Fragile: Ship
-        B Tray, 9" wide (line 3)
-        D Ruler 6" (line 5)
-
-    4 products: 4 assigned, 0 conflicted, 0 uncovered
-
-    """
-  with_files("{fragile_box}Ship\n", list, () => {
-    expect run_command("d.txt p.csv") == CommandResult { stdout }
-
-    write_file("p.csv", "sku\tname\tFragile\nA\t12\" plate\tyes\nB\t\"Big tray\tno\nC\tMug\tyes\n")
-    expect run_command("d.txt p.csv") == refused("p.csv: line 3: a quote isn't closed")
   })
 }
 
@@ -280,58 +121,6 @@ test "a drawing that can't be read is refused" with scenarios {
     expect run_command("d.txt")
       == refused("d.txt: line 2, column 7: the side of a box breaks off; expected | here")
     expect run_command("--help").stdout.contains("usage")
-  })
-}
-
-test "two boxes against the sides of a third are refused, and not read as one" with scenarios {
-  drawing = """
-              +- Fragile -+
-              | Wrap      |
-    +- Big ---+           +- Big ---+
-    | Lift    | Insure    | Lift    |
-    +---------+           +---------+
-              +-----------+
-    """
-  message = "an edge is blank from here to the next side; draw it in, since boxes can't share an edge or pass behind one another"
-  with_files(drawing, "name,traits\nMug,Fragile\n", () => {
-    expect run_command("d.txt p.csv") == refused("d.txt: line 3, column 11: {message}")
-  })
-}
-
-test "a dashed edge may still cross another box" with scenarios {
-  drawing = """
-              +-- Cold --+
-              | Chill    |
-    +- [Big] -+ - - - -  +- - -+
-    | Lift #  | Truck    |     |
-    | 4       |          |     |
-    +- - - - -+- - - - - +- - -+
-              +----------+
-    Ship
-    """
-  stdout = """
-    Rules
-      If a product is Cold, but not Big:
-        Chill
-      If a product is Big, but not Cold:
-        Lift # 4
-      If a product is Cold and Big:
-        Truck
-      If a product is neither Cold nor Big:
-        Ship
-
-    Assigned products
-      Big, but not Cold: Lift # 4
-        Sofa (line 2)
-      Cold and Big: Truck
-        Freezer (line 3)
-
-    2 products: 2 assigned, 0 conflicted, 0 uncovered
-
-    """
-  list = "name,traits\nSofa,Big\nFreezer,Big;Cold\n"
-  with_files(drawing, list, () => {
-    expect run_command("d.txt p.csv") == CommandResult { stdout }
   })
 }
 

@@ -1,5 +1,5 @@
-import server/scenarios { run_command }
-import ./test_helpers/command { refused, with_drawing }
+import server/scenarios { CommandResult, run_command }
+import ./test_helpers/command { refused, with_drawing, with_files }
 import ./test_helpers/reading { mistake_in }
 
 // Each box as its name, its top left corner and its bottom right corner.
@@ -247,6 +247,58 @@ test "nor are two inner boxes that are flush with their sides" {
     +--------+  +--------+
     """
   expect mistake_in(drawing) == "blank_edge 1,9"
+}
+
+test "two boxes against the sides of a third are refused, and not read as one" with scenarios {
+  drawing = """
+              +- Fragile -+
+              | Wrap      |
+    +- Big ---+           +- Big ---+
+    | Lift    | Insure    | Lift    |
+    +---------+           +---------+
+              +-----------+
+    """
+  message = "an edge is blank from here to the next side; draw it in, since boxes can't share an edge or pass behind one another"
+  with_files(drawing, "name,traits\nMug,Fragile\n", () => {
+    expect run_command("d.txt p.csv") == refused("d.txt: line 3, column 11: {message}")
+  })
+}
+
+test "a dashed edge may still cross another box" with scenarios {
+  drawing = """
+              +-- Cold --+
+              | Chill    |
+    +- [Big] -+ - - - -  +- - -+
+    | Lift #  | Truck    |     |
+    | 4       |          |     |
+    +- - - - -+- - - - - +- - -+
+              +----------+
+    Ship
+    """
+  stdout = """
+    Rules
+      If a product is Cold, but not Big:
+        Chill
+      If a product is Big, but not Cold:
+        Lift # 4
+      If a product is Cold and Big:
+        Truck
+      If a product is neither Cold nor Big:
+        Ship
+
+    Assigned products
+      Big, but not Cold: Lift # 4
+        Sofa (line 2)
+      Cold and Big: Truck
+        Freezer (line 3)
+
+    2 products: 2 assigned, 0 conflicted, 0 uncovered
+
+    """
+  list = "name,traits\nSofa,Big\nFreezer,Big;Cold\n"
+  with_files(drawing, list, () => {
+    expect run_command("d.txt p.csv") == CommandResult { stdout }
+  })
 }
 
 test "an edge can't be blank from its own corner to the next side" with scenarios {

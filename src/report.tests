@@ -1,6 +1,6 @@
 // Runs the real main, and reads its report.
 import server/scenarios { CommandResult, run_command }
-import ./test_helpers/command { with_files }
+import ./test_helpers/command { fragile_box, with_drawing, with_files }
 
 test "a report may have every section on rules and products at once" with scenarios {
   drawing = """
@@ -66,5 +66,74 @@ test "a report may have every section on rules and products at once" with scenar
     """
   with_files(drawing, list, () => {
     expect run_command("d.txt p.csv") == CommandResult { exit_code: 1, stdout }
+  })
+}
+
+test "a contradiction's places are all listed, even those that agree" with scenarios {
+  drawing = """
+    +- A --+ +- A --+ +- a --+ +- A --+
+    | Wrap | |      | | Tag  | | wrap | Ship
+    +------+ +------+ +------+ +------+
+    """
+  stdout = """
+    Rules
+      If a product is not A:
+        Ship
+
+    Contradictions
+      If a product is A:
+        "Wrap" at line 2, column 3
+        "Tag" at line 2, column 21
+        "wrap" at line 2, column 30
+
+    """
+  with_drawing(drawing, () => {
+    expect run_command("d.txt") == CommandResult { exit_code: 1, stdout }
+  })
+}
+
+test "products with the same traits share a heading, however they list them" with scenarios {
+  list = "name,traits\nBrie,Cold; Wet\nCod,wet; COLD\n"
+  with_files(fragile_box, list, () => {
+    expect run_command("d.txt p.csv").stdout.contains("Wet\n    Brie (line 2)\n    Cod (line 3)\n")
+  })
+}
+
+test "a product's name can't add a line to the report, or control the terminal" with scenarios {
+  list = "name,traits\n\"Mug\n\u{1b}[2J\",Fragile\n"
+  with_files(fragile_box, list, () => {
+    run = run_command("d.txt p.csv")
+    expect run.exit_code == 0
+    expect run.stdout.contains("    Mug \u{fffd}[2J (line 2)\n\n1 product: 1 assigned,")
+  })
+}
+
+test "a name or a heading of several lines is shown on one" with scenarios {
+  list = "name,\"unit\nprice\",traits\n"
+    + "\"Stoneware mug\nset of 4\",9,Fragile\n"
+    + "\"Vase \r\n\r\n\tblue\",5,Fragile\n"
+    + "Towel\u{1b},2,\n"
+  stdout = """
+    Rules
+      If a product is Fragile:
+        Wrap
+      If a product is not Fragile:
+        Ship
+
+    Assigned products
+      Fragile: Wrap
+        Stoneware mug set of 4 (line 3)
+        Vase blue (line 5)
+      not Fragile: Ship
+        Towel\u{fffd} (line 8)
+
+    Columns that were ignored, since no box has their name
+      unit price
+
+    3 products: 3 assigned, 0 conflicted, 0 uncovered
+
+    """
+  with_files("{fragile_box}Ship\n", list, () => {
+    expect run_command("d.txt p.csv") == CommandResult { stdout }
   })
 }
