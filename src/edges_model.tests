@@ -2,8 +2,8 @@
 // inside from its outside, between every two sides.
 import ./grid { Grid }
 import ./outlines
-import ./pages { Cell, Page, Style }
-import ./small_boxes { Shape, page_of }
+import ./test_helpers/pages { Cell, Page, Style }
+import ./test_helpers/small_boxes { Shape, page_of }
 
 // Edges are on even rows, so each corner has a side next to it, and is found without a dash.
 fn page_with_clear_corners(shapes: [Shape], style: Style) -> Page {

@@ -52,7 +52,7 @@ type HeadingStyle = as_drawn | capitals | spaced_out | wrapped
 // `answers` has one for each Column, so a column that isn't a trait looks just like one that is.
 type Row { name: Name, answers: [(Bool, Spelling); 11], gap_before: Gap }
 
-type Sheet {
+type TypedList {
   column_ranks: [u8; 11],
   box_ranks: [u8; 11],
   has_box: [Bool; 11],
@@ -64,20 +64,20 @@ type Sheet {
 }
 
 // Without a box of that name, a column named Traits would be taken to list them.
-fn Sheet.columns(self) -> List<Column> {
+fn TypedList.columns(self) -> List<Column> {
   Column.all
     .filter(each => each is not :traits or @has_box[Int(each)])
     .sorted_by(each => @column_ranks[Int(each)])
 }
 
 // The drawing has some of the traits, in an order of its own.
-fn Sheet.drawn(self) -> List<Column> {
+fn TypedList.drawn(self) -> List<Column> {
   Column.all
     .filter(each => each is :cold_chain or (each.role is :holds_trait and @has_box[Int(each)]))
     .sorted_by(each => @box_ranks[Int(each)])
 }
 
-fn Sheet.line_of(self, cells: [Text]) -> Text {
+fn TypedList.line_of(self, cells: [Text]) -> Text {
   written = cells.map(cell => {
     needs_quotes = cell.contains(@separator.text)
       or cell.has('\n')
@@ -89,7 +89,7 @@ fn Sheet.line_of(self, cells: [Text]) -> Text {
   written.join(@separator.text) + if @has_crlf { "\r\n" } else { "\n" }
 }
 
-fn Sheet.heading(self, column: Column) -> Text {
+fn TypedList.heading(self, column: Column) -> Text {
   match @heading_style {
     :as_drawn => column.heading
     :capitals => unicode.upper(column.heading)
@@ -98,7 +98,7 @@ fn Sheet.heading(self, column: Column) -> Text {
   }
 }
 
-fn Sheet.gap(self, gap: Gap) -> Text {
+fn TypedList.gap(self, gap: Gap) -> Text {
   match gap {
     :nothing => ""
     :empty_line => @line_of([])
@@ -114,7 +114,7 @@ fn Row.cell(self, column: Column) -> Text {
 }
 
 // Returns the file, and what it says.
-fn Sheet.write(self) -> (Text, ProductList) {
+fn TypedList.write(self) -> (Text, ProductList) {
   others = @columns().filter(each => not @drawn().has(each))
   shown = others.filter(each => each == others[0] or each.role is :names_product)
 
@@ -137,18 +137,18 @@ fn Sheet.write(self) -> (Text, ProductList) {
   (text, ProductList { products: written, unused_columns })
 }
 
-fn Sheet.read(self, text: Str) -> ProductList {
+fn TypedList.read(self, text: Str) -> ProductList {
   products.read(text, @drawn().map(each => "{each.heading}"))
 }
 
-fn Sheet.refusal(self, text: Str) -> products.BadList? {
+fn TypedList.refusal(self, text: Str) -> products.BadList? {
   _ = @read(text) catch mistake { return mistake }
   none
 }
 
-test "each trait is read from its own column, whatever the order" (sheet: Sheet) {
-  (text, written) = sheet.write()
-  expect sheet.read(text) == written
+test "each trait is read from its own column, whatever the order" (typed: TypedList) {
+  (text, written) = typed.write()
+  expect typed.read(text) == written
 }
 
 table BadAnswer | text: Str {
@@ -159,18 +159,18 @@ table BadAnswer | text: Str {
 }
 
 test "an answer that's neither yes nor no is refused, with its line and its column" (
-  sheet: Sheet,
+  typed: TypedList,
   row: Row,
   place: u8,
   answer: BadAnswer,
 ) {
-  (start, _) = sheet.write()
-  spoiled = sheet.drawn()[place % sheet.drawn().size]
+  (start, _) = typed.write()
+  spoiled = typed.drawn()[place % typed.drawn().size]
   cells =
-    sheet.columns().map(each => if each == spoiled { "{answer.text}" } else { row.cell(each) })
-  expect sheet.refusal(start + sheet.line_of(cells)) == products.BadList {
+    typed.columns().map(each => if each == spoiled { "{answer.text}" } else { row.cell(each) })
+  expect typed.refusal(start + typed.line_of(cells)) == products.BadList {
     line: start.count("\n") + 1,
-    message: "expected yes or no under {sheet.heading(spoiled)}, but found \"{answer.text}\"",
+    message: "expected yes or no under {typed.heading(spoiled)}, but found \"{answer.text}\"",
   }
 }
 

@@ -1,7 +1,7 @@
 // Scatters words among generated boxes, so that paragraphs wind around them.
 import ./drawings
-import ./pages { Cell, Page, Style }
-import ./small_boxes { Shape, page_of }
+import ./test_helpers/pages { Cell, Page, Style }
+import ./test_helpers/small_boxes { Shape, page_of }
 
 // `room` has the cells of its row that no outline parts from the word.
 type Word { at: Cell, text: Text, room: List<Cell> }

@@ -1,7 +1,7 @@
 // Runs the command on generated drawings and lists, and compares all that it prints, and its exit
 // code, with a slow model's.
 import server/scenarios { CommandResult, run_command }
-import ./sketches { Drawn, DrawnRegion, Name, Sketch, name_set }
+import ./test_helpers/sketches { Drawn, DrawnRegion, Name, Sketch, name_set }
 import ./test_helpers/command { with_files }
 
 // A product has the traits of one of the regions, and perhaps one more, which may have no box.

@@ -1,7 +1,7 @@
 // Types a # before each line of a generated box, wherever it stands among the others.
 import ./drawings
-import ./pages { Cell, Outline, Page, Style }
-import ./small_boxes { Shape, page_of }
+import ./test_helpers/pages { Cell, Outline, Page, Style }
+import ./test_helpers/small_boxes { Shape, page_of }
 
 const margin = 7
 

@@ -68,7 +68,7 @@ type Row {
   follows_gap: Bool,
 }
 
-type Sheet {
+type TypedList {
   ranks: [u8; 9],
   has_column: [Bool; 9],
   separator: u8,
@@ -77,10 +77,10 @@ type Sheet {
   rows: [Row?; 6],
 }
 
-fn Sheet.between_cells(self) -> Text { separators[@separator % separators.size] }
+fn TypedList.between_cells(self) -> Text { separators[@separator % separators.size] }
 
 // The sku comes before the notes, so that it alone names a product.
-fn Sheet.columns(self) -> List<Column> {
+fn TypedList.columns(self) -> List<Column> {
   var columns = Column.all
     .filter(each => each is :sku | :traits or @has_column[Int(each)])
     .sorted_by(each => @ranks[Int(each)])
@@ -110,7 +110,7 @@ fn Row.filled(self, column: Column) -> Text {
   }
 }
 
-fn Sheet.line_of(self, cells: [Text], quotes_all: Bool, has_crlf: Bool) -> Text {
+fn TypedList.line_of(self, cells: [Text], quotes_all: Bool, has_crlf: Bool) -> Text {
   written = cells.map(cell => {
     needs_quotes = [@between_cells(), `"`, "\r", "\n"].any(each => cell.contains(each))
     if quotes_all or needs_quotes { "\"{cell.replace(`"`, `""`)}\"" } else { cell }
@@ -119,12 +119,12 @@ fn Sheet.line_of(self, cells: [Text], quotes_all: Bool, has_crlf: Bool) -> Text 
   written.join(@between_cells()) + if has_crlf { "\r\n" } else { "\n" }
 }
 
-fn Sheet.mark(self) -> Text {
+fn TypedList.mark(self) -> Text {
   if @has_mark { "\u{feff}" } else { "" }
 }
 
 // Returns the file, and each product with its line. Quotes make the header's separator plain.
-fn Sheet.write(self) -> (Text, List<(Row, Int)>) {
+fn TypedList.write(self) -> (Text, List<(Row, Int)>) {
   var text = @mark() + @line_of(@columns().map(each => "{each.heading}"), true, @has_crlf)
   var products = List<(Row, Int)>()
   for row in @rows.filter_map(each => each) {
@@ -136,7 +136,7 @@ fn Sheet.write(self) -> (Text, List<(Row, Int)>) {
   (text, products)
 }
 
-fn Sheet.expected_list(self) -> Text {
+fn TypedList.expected_list(self) -> Text {
   missing = [Column.status, :instruction, :reason].filter(each => not @columns().has(each))
   headings = @columns().map(each => "{each.heading}") + missing.map(each => "handling {each.name}")
   lines = @rows.filter_map(each => each).map(row => {
@@ -147,7 +147,7 @@ fn Sheet.expected_list(self) -> Text {
 }
 
 // `changed` is none if the list has no old instructions.
-fn Sheet.expected_summary(self, changed: [(Row, Int)]?) -> Text {
+fn TypedList.expected_summary(self, changed: [(Row, Int)]?) -> Text {
   var text = """
     Contradictions
       If a product is Big, but not Wet:
@@ -178,17 +178,17 @@ fn Sheet.expected_summary(self, changed: [(Row, Int)]?) -> Text {
   text + "\n"
 }
 
-test "--csv prints what a model does, and the same again from its own output" (sheet: Sheet)
+test "--csv prints what a model does, and the same again from its own output" (typed: TypedList)
     with scenarios {
-  (list, products) = sheet.write()
+  (list, products) = typed.write()
   changed = products.filter(((row, _)) => row.before.meaning != row.traits.meaning)
-  stdout = sheet.expected_list()
-  stderr = sheet.expected_summary(if sheet.columns().has(:instruction) { changed } else { none })
+  stdout = typed.expected_list()
+  stderr = typed.expected_summary(if typed.columns().has(:instruction) { changed } else { none })
   with_files(drawing, list, () => {
     expect run_command("--csv d.txt p.csv") == CommandResult { exit_code: 1, stdout, stderr }
 
     write_file("p.csv", stdout)
     expect run_command("--csv d.txt p.csv")
-      == CommandResult { exit_code: 1, stdout, stderr: sheet.expected_summary([]) }
+      == CommandResult { exit_code: 1, stdout, stderr: typed.expected_summary([]) }
   })
 }

@@ -4,8 +4,8 @@ import ./drawings { Drawing }
 import ./grid { Grid }
 import ./mistakes { Mistake }
 import ./outlines
-import ./pages { Outline, Page, Style }
-import ./sketches { Drawn, DrawnRegion, Name, Sketch, name_set, write }
+import ./test_helpers/pages { Outline, Page, Style }
+import ./test_helpers/sketches { Drawn, DrawnRegion, Name, Sketch, name_set, write }
 
 fn expect_same(drawing: Drawing, drawn: Drawn) {
   expect drawn.after_wide_gaps.is_empty()
