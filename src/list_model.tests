@@ -1,7 +1,8 @@
 // Writes generated product lists, and expects to read back what was written.
 import csv
 import unicode
-import ./products { BadList, Product, ProductList }
+import ./list_rows { BadList }
+import ./products { Product, ProductList }
 
 type Role = names_product | holds_trait | other
 
@@ -141,7 +142,7 @@ fn TypedList.read(self, text: Str) -> ProductList {
   products.read(text, @drawn().map(each => "{each.heading}"))
 }
 
-fn TypedList.refusal(self, text: Str) -> products.BadList? {
+fn TypedList.refusal(self, text: Str) -> BadList? {
   _ = @read(text) catch mistake { return mistake }
   none
 }
@@ -168,7 +169,7 @@ test "an answer that's neither yes nor no is refused, with its line and its colu
   spoiled = typed.drawn()[place % typed.drawn().size]
   cells =
     typed.columns().map(each => if each == spoiled { "{answer.text}" } else { row.cell(each) })
-  expect typed.refusal(start + typed.line_of(cells)) == products.BadList {
+  expect typed.refusal(start + typed.line_of(cells)) == BadList {
     line: start.count("\n") + 1,
     message: "expected yes or no under {typed.heading(spoiled)}, but found \"{answer.text}\"",
   }

@@ -1,11 +1,12 @@
 // Reads a product list: a CSV file with a header, and either a yes-or-no column for each trait or
 // one column that lists them.
 import csv
-import unicode
 import ./handling { HandlingColumn, is_handling_heading }
 import ./inch_marks { quote_cells }
+import ./list_rows { BadList, next_row }
 import ./sheets { Format, Sheet }
-import ./spelling { key_of, single_spaced }
+import ./spelling { key_of }
+import ./trait_cells { DrawnTraits }
 import ./traits { Membership }
 
 pub data Product {
@@ -22,8 +23,6 @@ pub data ProductList {
   has_old_instructions: Bool = false,  // whether it has that column, however empty
   sheet: Sheet? = none,
 }
-
-pub data BadList { line: Int, message: Text }
 
 // Only keeps the sheet if it's asked to, since a list may have many cells that no rule reads.
 pub fn read(text: Str, trait_names: [Text], keeps_sheet: Bool = false) -> ProductList {
@@ -101,16 +100,6 @@ fn read_header(edit reader: csv.Reader, trait_names: [Text]) -> Layout {
   layout_of(headings, trait_names, reader.line)
 }
 
-// Trims the cells, and passes over the empty rows that spreadsheets leave.
-fn next_row(edit reader: csv.Reader) -> List<Text>? {
-  loop {
-    has_row = reader.next() catch e { fail BadList { line: e.line, message: "{e.kind.message()}" } }
-    if not has_row { return none }
-    cells: List<Text> = reader.row.map(cell => copy unicode.trim(cell))
-    if cells.any(cell => not cell.is_empty()) { return cells }
-  }
-}
-
 // Which columns hold what.
 type Layout {
   headings: List<Text>,
@@ -122,18 +111,6 @@ type Layout {
 
 // The columns and the keys are in the order of the drawing's traits.
 type TraitColumns = one_each(List<Int>) | one_list(column: Int, DrawnTraits)
-
-// `max_separators` is the most that one name has in it, as "Books, rare" has one.
-type DrawnTraits { keys: List<Text>, max_separators: Int }
-
-pub const trait_separators = ascii_set(";,|")
-
-fn DrawnTraits.new(names: [Text]) -> DrawnTraits {
-  DrawnTraits {
-    keys: names.map(key_of),
-    max_separators: names.map(name => name.split_in(trait_separators).size - 1).max() else 0,
-  }
-}
 
 fn TraitColumns.has(self, column: Int) -> Bool {
   match self {
@@ -244,47 +221,6 @@ fn Layout.product(self, cells: [Text], line: Int) -> Product {
       }
     }
   }
-}
-
-// Returns the traits in a cell, by their keys.
-fn DrawnTraits.listed_in(self, cell: Str, line: Int) -> Map<Text, Text> {
-  var listed = Map<Text, Text>(), start = 0
-  while start < cell.size {
-    end = @end_of_name(cell, start)
-    name = single_spaced(cell[start..end])
-    if @could_be_several(name) {
-      fail BadList {
-        line,
-        message: "\"{name}\" could be one trait or several; use a column for each box",
-      }
-    }
-
-    if not name.is_empty() { listed[key_of(name)] = name }
-    start = end + 1
-  }
-
-  listed
-}
-
-// A name ends at the next separator, unless a box's name runs on through it.
-fn DrawnTraits.end_of_name(self, cell: Str, start: Int) -> Int {
-  var end = next_separator(cell, start), further = end
-  for _ in 0..@max_separators {
-    if further == cell.size { break }
-    further = next_separator(cell, further + 1)
-    if @keys.has(key_of(cell[start..further])) { end = further }
-  }
-
-  end
-}
-
-fn next_separator(cell: Str, start: Int) -> Int {
-  cell[start..].find_in(trait_separators).map(at => start + at) else cell.size
-}
-
-fn DrawnTraits.could_be_several(self, name: Str) -> Bool {
-  name.find_in(trait_separators) is not none
-    and name.split_in(trait_separators).all(piece => @keys.has(key_of(piece)))
 }
 
 fn has_trait(heading: Str, cell: Str, line: Int) -> Bool {

@@ -1,12 +1,6 @@
 import server/scenarios { CommandResult, run_command }
 import ./test_helpers/command { fragile_box, with_files }
-
-fn read_list(text: Str) -> ProductList { read(text, ["Fragile", "Imported"]) }
-
-fn mistake_in(text: Str) -> Text {
-  _ = read_list(text) catch e { return "{e.line}: {e.message}" }
-  "no mistake"
-}
+import ./test_helpers/lists { mistake_in_list, read_list }
 
 test "columns are found by name, in any order and any case" {
   text = "Code,IMPORTED,Price,Name, fragile\nM1,no,5,Mug, Yes\nT1,TRUE,7,,0\n"
@@ -28,28 +22,24 @@ test "a list may be empty, or repeat a name" {
 }
 
 test "a header has to say where everything is" {
-  expect mistake_in("") == "1: there's no header row"
-  expect mistake_in("sku,Fragile") == "1: there's no column for Imported, and no traits column"
-  expect mistake_in("sku,traits,Fragile")
+  expect mistake_in_list("") == "1: there's no header row"
+  expect mistake_in_list("sku,Fragile") == "1: there's no column for Imported, and no traits column"
+  expect mistake_in_list("sku,traits,Fragile")
     == "1: use either a traits column or a column for Fragile, not both"
-  expect mistake_in("sku,Fragile,Imported,fragile") == "1: more than one column is named Fragile"
-  expect mistake_in("Fragile,Imported") == "1: there's no column of product names"
+  expect mistake_in_list("sku,Fragile,Imported,fragile")
+    == "1: more than one column is named Fragile"
+  expect mistake_in_list("Fragile,Imported") == "1: there's no column of product names"
 }
 
 test "a row that can't be read is refused, and not skipped" {
   start = "sku,Fragile,Imported\nA,y,n\n"
-  expect mistake_in("{start}B,y") == "3: expected 3 cells, but found 2"
-  expect mistake_in("{start}B,y,n,n") == "3: expected 3 cells, but found 4"
-  expect mistake_in("{start}B,y,") == `3: expected yes or no under Imported, but found ""`
-  expect mistake_in("{start}B,maybe,n") == `3: expected yes or no under Fragile, but found "maybe"`
-  expect mistake_in("{start},y,n") == "3: this product has no name"
-  expect mistake_in("{start}\"B,y,n") == "3: a quote isn't closed"
-}
-
-test "one column may list each product's traits" {
-  list = read_list("sku,Traits\nA,imported; Fragile;FRAGILE\nB,\nC,\"Fragil, Imported\"\n")
-  expect list.products.map(each => each.membership) == [[true, true], [false, false], [false, true]]
-  expect list.products.map(each => each.undrawn_traits.join(" ")) == ["", "", "Fragil"]
+  expect mistake_in_list("{start}B,y") == "3: expected 3 cells, but found 2"
+  expect mistake_in_list("{start}B,y,n,n") == "3: expected 3 cells, but found 4"
+  expect mistake_in_list("{start}B,y,") == `3: expected yes or no under Imported, but found ""`
+  expect mistake_in_list("{start}B,maybe,n")
+    == `3: expected yes or no under Fragile, but found "maybe"`
+  expect mistake_in_list("{start},y,n") == "3: this product has no name"
+  expect mistake_in_list("{start}\"B,y,n") == "3: a quote isn't closed"
 }
 
 test "the separator between traits isn't taken for the one between cells" {
@@ -68,23 +58,12 @@ test "a heading's spacing doesn't count, just as a box name's doesn't" {
 test "a short row doesn't make the separator between traits look like the one between cells" {
   rows = "A,Fragile;Imported\n".repeat(3)
   expect read_list("sku,traits\n \n{rows}").products.map(each => each.line) == [3, 4, 5]
-  expect mistake_in("sku,traits\nSofa\n{rows}") == "2: expected 2 cells, but found 1"
+  expect mistake_in_list("sku,traits\nSofa\n{rows}") == "2: expected 2 cells, but found 1"
 }
 
 test "a name that was pasted with an invisible character still matches its box" {
   expect read_list("sku,traits\nA,Fragile\u{200b}").products[0].membership == [true, false]
   expect read_list("sku,Fragile\u{200b},Imported\nA,y,n").products[0].membership == [true, false]
-}
-
-test "a box whose name has a comma can be listed" {
-  list = read("sku,traits\nA,\"Books, media; Fragile\"", ["Books, media", "Fragile"])
-  expect list.products[0].membership == [true, true] and list.products[0].undrawn_traits == []
-}
-
-test "a cell that could be one box or two is refused" {
-  names: List<Text> = ["Wet", "Cold", "Wet, cold"]
-  expect read("sku;traits\nA;Wet, Cold", names) fails BadList { line: 2, .. }
-  expect read("sku,traits\nA,Wet; Cold", names).products[0].membership == [true, true, false]
 }
 
 test "a box named Traits can have a column" {
@@ -135,20 +114,20 @@ test "a quoted heading isn't split at a separator inside it, as if it had inch m
 
 test "a misplaced quote in the header is named as the mistake, whatever the separator" {
   header = `sku, "name",Fragile,Imported`.replace(",", each(",", ";", "\t", "|"))
-  expect mistake_in(header) == "1: an unquoted cell contains a quote"
+  expect mistake_in_list(header) == "1: an unquoted cell contains a quote"
 }
 
 test "a handling column never names a product, and isn't ignored" {
   heading = each("handling status", " Handling  INSTRUCTION", "\"handling\nrea\u{200b}son\"")
   list = read_list("{heading},code,traits,price\nShip,A,,1")
   expect list.products[0].name == "A" and list.unused_columns == ["price"]
-  expect mistake_in("{heading},traits") == "1: there's no column of product names"
-  expect mistake_in("{heading},code,traits\nShip,,").ends_with("this product has no name")
+  expect mistake_in_list("{heading},traits") == "1: there's no column of product names"
+  expect mistake_in_list("{heading},code,traits\nShip,,").ends_with("this product has no name")
 }
 
 test "a list can't have a handling column twice" {
   heading = each(HandlingColumn.all).heading
-  expect mistake_in("sku,traits,{heading},{heading.upper_ascii()}\nA,,Lift,Ship")
+  expect mistake_in_list("sku,traits,{heading},{heading.upper_ascii()}\nA,,Lift,Ship")
     == "1: more than one column is named {heading}"
 }
 

@@ -1,6 +1,7 @@
 // Leaves out the tags that --ignore names, such as Sale, from the traits that products list.
-import ./products { Product, trait_separators }
+import ./products { Product }
 import ./spelling { key_of, looks_blank }
+import ./trait_cells { trait_separators }
 
 spec fn is_named(name: Str, tag_lists: [Text]) -> Bool {
   any tags in tag_lists {
