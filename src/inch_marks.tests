@@ -1,5 +1,6 @@
 import server/scenarios { CommandResult, run_command, write_file }
 import ./test_helpers/command { fragile_box, refused, with_files }
+import ./test_helpers/lists { read_list }
 
 test "an inch mark in a name needs no quotes" with scenarios {
   list = """
@@ -34,4 +35,9 @@ test "an inch mark in a name needs no quotes" with scenarios {
     write_file("p.csv", "sku\tname\tFragile\nA\t12\" plate\tyes\nB\t\"Big tray\tno\nC\tMug\tyes\n")
     expect run_command("d.txt p.csv") == refused("p.csv: line 3: a quote isn't closed")
   })
+}
+
+test "an inch mark may be in the first cell of the file, or the last" {
+  list = read_list("\u{feff}Size \",Fragile,Imported,name\r\n9\",y,n,Tray 9\"{each("", "\r\n")}")
+  expect list.products.map(each => each.name) == [`9" Tray 9"`]
 }
