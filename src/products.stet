@@ -1,12 +1,14 @@
 // Reads a product list: a CSV file with a header, and either a yes-or-no column for each trait or
 // one column that lists them.
 import csv
-import ./headers { Layout, is_name_heading, read_header }
+import ./answers { read_answer }
+import ./headers { Layout, read_header }
 import ./inch_marks { quote_cells }
 import ./list_rows { BadList, next_row }
 import ./separators { separator_of }
 import ./sheets { Format, Sheet }
 import ./traits { Membership }
+import ./unused_columns { UnusedColumns }
 
 pub data Product {
   line: Int,
@@ -40,25 +42,16 @@ pub fn read(text: Str, trait_names: [Text], keeps_sheet: Bool = false) -> Produc
     handling: layout.handling,
   }
 
-  // The first column is taken for the name whatever its heading, but may be a trait with no box.
-  first = layout.name_columns[0]
-  var products = List<Product>(), could_be_trait = not is_name_heading(layout.headings[first])
+  var products = List<Product>(), unused = UnusedColumns(layout)
   while next_row(edit reader) is some(cells) {
     products.push(read_product(layout, cells, reader.line))
+    unused.look_at_row(cells)
     if keeps_sheet { sheet.rows.push(reader.row) }
-    could_be_trait = could_be_trait
-      and (cells[first].is_empty() or yes_or_no(cells[first].lower_ascii()) is not none)
-  }
-
-  names = if could_be_trait and not products.is_empty() {
-    layout.name_columns[1..]
-  } else {
-    layout.name_columns[..]
   }
 
   ProductList {
     products,
-    unused_columns: layout.headings_besides(names),
+    unused_columns: unused.headings(),
     has_old_instructions: layout.instruction_column is not none,
     sheet: if keeps_sheet { sheet } else { none },
   }
@@ -76,7 +69,7 @@ fn read_product(layout: Layout, cells: [Text], line: Int) -> Product {
   old_instruction: Text = if layout.instruction_column is some(column) { cells[column] } else { "" }
   match layout.traits {
     :one_each(columns) => {
-      membership = columns.map(column => has_trait(layout.headings[column], cells[column], line))
+      membership = columns.map(column => read_answer(layout.headings[column], cells[column], line))
       Product { line, name, membership, old_instruction }
     }
     :one_list(column, drawn) => {
@@ -90,16 +83,4 @@ fn read_product(layout: Layout, cells: [Text], line: Int) -> Product {
       }
     }
   }
-}
-
-fn has_trait(heading: Str, cell: Str, line: Int) -> Bool {
-  yes_or_no(cell.lower_ascii())
-    else fail BadList { line, message: "expected yes or no under {heading}, but found \"{cell}\"" }
-}
-
-// A blank isn't a no. It may mean that nobody has checked.
-table yes_or_no(cell: Str) -> Bool? {
-  "yes" or "y" or "true" or "1" => true
-  "no" or "n" or "false" or "0" => false
-  _                             => none
 }
