@@ -4,10 +4,11 @@
 // read from the top down, keeping track of the columns that have a box's side running down them.
 // An edge goes straight through those columns, and can only turn elsewhere. That's why the
 // rectangle where two boxes overlap is never taken for a third.
+import ./box_names { labels_in_edge, only_name }
 import ./boxes { NamedBox }
 import ./grid { Grid, Point }
 import ./mistakes { Mistake }
-import ./spelling { key_of }
+import ./sides { Sides, is_crossing }
 
 const max_blank_columns = 1  // A dashed edge may have no dash between sides that are so near.
 
@@ -30,7 +31,7 @@ type OpenBox { top_left: Point, right: Int, labels: List<Text> }
 
 type Sweep {
   open_by_left: Map<Int, OpenBox> = Map(),
-  sides: Set<Int> = Set(),  // the left and right columns of the open boxes
+  sides: Sides = Set(),
   closed: List<NamedBox> = [],
 }
 
@@ -140,7 +141,7 @@ fn Sweep.open_box(edit self, grid: Grid, top_left: Point) -> Point {
   check_corners(grid, top_left, top_right, outer_row: top_left.row - 1)
   @check_edge_is_drawn(grid, top_left, top_right)
 
-  labels = @labels(grid, top_left, top_right)
+  labels = labels_in_edge(grid, @sides, top_left, top_right)
   @open_by_left[top_left.column] = OpenBox { top_left, right: top_right.column, labels }
   @sides.extend([top_left.column, top_right.column])
   top_right
@@ -161,7 +162,8 @@ fn Sweep.close_box(edit self, grid: Grid, bottom_left: Point) -> Point {
   if corner != bottom_right { fail Mistake { at: bottom_right, problem: :missing_corner } }
   @check_edge_is_drawn(grid, bottom_left, bottom_right)
 
-  name = only_name(box.labels + @labels(grid, bottom_left, bottom_right), box.top_left)
+  name =
+    only_name(box.labels + labels_in_edge(grid, @sides, bottom_left, bottom_right), box.top_left)
   @closed.push(NamedBox { name, top: box.top_left.row, left, bottom, right: box.right })
   bottom_right
 }
@@ -189,17 +191,13 @@ fn Sweep.find_corner(self, grid: Grid, start: Point, meets_side: fn(Point) -> Bo
       :top_left | :bottom_left | :crossing | :tee => fail Mistake { at, problem: :shared_edge }
       :plus => {
         // If no line leads to it, it's part of a name such as "Age 18+".
-        meets_edge = grid.stroke(at.left()) == :horizontal or @is_crossing(grid, at.left())
+        meets_edge = grid.stroke(at.left()) == :horizontal or is_crossing(grid, @sides, at.left())
         if meets_edge or meets_side(at) { return at }
       }
     }
   }
 
   none
-}
-
-fn Sweep.is_crossing(self, grid: Grid, at: Point) -> Bool {
-  @sides.has(at.column) and grid.stroke(at) is not none
 }
 
 // A line that carries on past a corner belongs to another box. Boxes that share lines can be
@@ -231,81 +229,4 @@ fn Sweep.check_edge_is_drawn(self, grid: Grid, start: Point, end: Point) {
     last_side = at
     is_blank = true
   }
-}
-
-// Returns the pieces of text that interrupt the edge between two corners.
-fn Sweep.labels(self, grid: Grid, start: Point, end: Point) -> List<Text> {
-  var labels = List<Text>(), label_start = start.column + 1
-  for column in start.column + 1..=end.column {
-    at = Point { row: start.row, column }
-    if at != end and not @is_line(grid, at, [start, end]) { continue }
-    if @is_crossing(grid, at) and could_be_in_name(grid, at, start, end) {
-      fail Mistake { at, problem: :unclear_crossing }
-    }
-
-    label = read_label(grid, start.row, label_start, column)
-    if not label.is_empty() { labels.push(label) }
-    label_start = column + 1
-  }
-
-  labels
-}
-
-// Reads columns start..end of an edge, which may be dashed, and so have no text there.
-fn read_label(grid: Grid, row: Int, start: Int, end: Int) -> Text {
-  cells = List.filled_by(end - start, step => Point { row, column: start + step })
-  text = cells.filter(at => not grid.is_blank(at) and grid.stroke(at) != :horizontal)
-  (some(first), some(last)) = (text.first(), text.last()) else return ""
-  between_dashes = grid.words(row, first.column, last.column + 1)
-  if inside_brackets(between_dashes) is some(name) { return name }
-
-  // A dash that touches the text is its sign. One that stands apart, as in "Grade A -", may be.
-  for at in cells {
-    is_apart = at.column < first.column - 1 or at.column > last.column + 1
-    if is_apart and not grid.is_blank(at) { fail Mistake { at, problem: :unclear_dash } }
-  }
-
-  grid.words(row, start, end)
-}
-
-// The first and last brackets have to be a pair, as they aren't in "[EU] or [UK]".
-fn inside_brackets(label: Str) -> Str? {
-  inner = try label.strip_prefix("[")?.strip_suffix("]")
-  (before_close, some(_)) = inner.cut(']') else return inner.trim()
-  if before_close.has('[') { inner.trim() } else { none }
-}
-
-// Tells an edge's own strokes from the - in "Non-returnable" and the + in "Age 18+".
-fn Sweep.is_line(self, grid: Grid, at: Point, corners: [Point]) -> Bool {
-  if @is_crossing(grid, at) { return true }
-  grid.stroke(at) == :horizontal and [at.left(), at.right()].any(beside => {
-    grid.stroke(beside) == :horizontal or corners.has(beside) or @is_crossing(grid, beside)
-  })
-}
-
-// Whether a crossing could as well be the sign in "Grade A+", which is another trait than
-// "Grade A". It could if it touches a word, and no line runs on from it.
-fn could_be_in_name(grid: Grid, at: Point, start: Point, end: Point) -> Bool {
-  if grid.stroke(at) is not some(:plus | :horizontal) { return false }
-
-  var dashes = if grid.stroke(at) == :horizontal { 1 } else { 0 }, touches_word = false
-  for step in [-1, 1] {
-    var next = Point { ..at, column: at.column + step }
-    while grid.stroke(next) is some(stroke) {
-      if stroke is :horizontal { dashes += 1 }
-      if dashes > 1 or next == start or next == end { return false }
-      next.column += step
-    }
-
-    if not grid.is_blank(next) { touches_word = true }
-  }
-
-  touches_word
-}
-
-fn only_name(labels: [Text], at: Point) -> Text {
-  name = labels.first() else fail Mistake { at, problem: :no_name }
-  if labels.any(label => key_of(label) != key_of(name)) { fail Mistake { at, problem: :two_names } }
-
-  name
 }

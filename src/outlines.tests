@@ -1,11 +1,6 @@
 import server/scenarios { CommandResult, run_command }
 import ./test_helpers/command { refused, with_drawing, with_files }
-import ./test_helpers/reading { mistake_in }
-
-// Each box as its name, its top left corner and its bottom right corner.
-fn boxes_in(drawing: Str) -> List<Text> {
-  find_boxes(Grid(drawing)).map(box => "{box.name} {box.top},{box.left} {box.bottom},{box.right}")
-}
+import ./test_helpers/reading { boxes_in, mistake_in }
 
 test "an overlap isn't a box, however the crossings are drawn" {
   drawing = """
@@ -125,65 +120,6 @@ test "a corner's only dash may be a crossing" {
      +-------+
     """
   expect boxes_in(drawing) == ["A 0,1 5,9", "C 1,8 3,14", "B 2,0 4,11"]
-}
-
-test "a name may hide a crossing" {
-  drawing = """
-    +- A ----+
-    |  +- Imported -+
-    +--+-----+      |
-       +------------+
-    """
-  expect boxes_in(drawing) == ["A 0,0 2,9", "Imported 1,3 3,16"]
-  expect mistake_in(drawing.replace("Imported", "Imp|rted")) == "two_names 1,3"
-}
-
-test "a name may have spaces, hyphens and pluses, and be in either edge" {
-  name = each("Age 18+", "Non-EEA", "C++ kit")
-  named = "+- {name} -+"
-  plain = "+-----------+"
-  (top, bottom) = each((named, plain), (plain, named), (named, named.upper_ascii()))
-  expect boxes_in("{top}\n|           |\n{bottom}") == ["{name} 0,0 2,12"]
-}
-
-test "a dash beside a name's own plus is part of the name" {
-  expect boxes_in("+- Rh+- -+\n|        |\n+--------+") == ["Rh+- 0,0 2,9"]
-}
-
-test "a sign that could be a crossing is refused, and not dropped from the name" {
-  drawing = """
-    +- Grade A ---+
-    |  +- Grade Bxx --+
-    +--+----------+   |
-       +--------------+
-    """
-  expect mistake_in(drawing.replace("xx", each("B+", "B-", "++"))) == "unclear_crossing 1,14"
-  expect mistake_in(drawing.replace("xx -", " -18")) == "unclear_crossing 1,14"
-  expect boxes_in(drawing.replace("xx ", each(" + ", "-+-", "-| ")))[1] == "Grade B 1,3 3,18"
-}
-
-test "a sign after a wide character isn't dropped from the name either" {
-  drawing = """
-    +- 甲级 --+
-    |  +- 甲级+ --+
-    +--+------+   |
-       +----------+
-    """
-  expect mistake_in(drawing) == "unclear_crossing 1,10"
-}
-
-test "a name may be in brackets" {
-  expect boxes_in("+-[ A ]-+\n|       |\n+-------+") == ["A 0,0 2,8"]
-}
-
-test "brackets that aren't around the whole name are part of it" {
-  expect boxes_in("+- [A] or [B] -+\n|              |\n+--------------+") == ["[A] or [B] 0,0 2,15"]
-}
-
-test "a dashed edge isn't part of a name" {
-  expect mistake_in("+- - A - -+\n|         |\n+---------+") == "unclear_dash 0,3"
-  expect boxes_in("+- - [A] - -+\n|           |\n+- - - - - -+") == ["A 0,0 2,12"]
-  expect boxes_in("+- A ---+\n|       |\n+-- - --+") == ["A 0,0 2,8"]
 }
 
 test "a plus in an instruction isn't a corner" {

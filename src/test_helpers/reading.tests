@@ -1,5 +1,7 @@
 // Reads a drawing, and puts what comes of it in a form that's short to compare.
 import ../drawings
+import ../grid { Grid }
+import ../outlines
 
 // Each region as the names of its boxes, and its instruction.
 pub fn regions_in(text: Str) -> List<Text> {
@@ -18,4 +20,10 @@ pub fn regions_in(text: Str) -> List<Text> {
 pub fn mistake_in(text: Str) -> Text {
   _ = drawings.read(text) catch e { return "{e.problem.name} {e.at.row},{e.at.column}" }
   "no mistake"
+}
+
+// Each box as its name, its top left corner and its bottom right corner.
+pub fn boxes_in(drawing: Str) -> List<Text> {
+  outlines.find_boxes(Grid(drawing))
+    .map(box => "{box.name} {box.top},{box.left} {box.bottom},{box.right}")
 }
