@@ -6,11 +6,14 @@
 // rectangle where two boxes overlap is never taken for a third.
 import ./box_names { labels_in_edge, only_name }
 import ./boxes { NamedBox }
+import ./corners { is_bottom_right, is_top_left, is_top_right }
 import ./grid { Grid, Point }
 import ./mistakes { Mistake }
-import ./sides { Sides, is_crossing }
+import ./sides { Sides }
 
-const max_blank_columns = 1  // A dashed edge may have no dash between sides that are so near.
+// How wide an edge may be from one side to the next, and still be wholly blank. A gap in a dashed
+// edge can fill so short a stretch.
+const max_blank_columns = 1
 
 // Returns the boxes in the reading order of their top left corners.
 pub fn find_boxes(grid: Grid) -> List<NamedBox> {
@@ -40,7 +43,7 @@ fn Sweep.read_row(edit self, grid: Grid, row: Int) {
   while at.column < grid.row_width(row) {
     if @sides.has(at.column) {
       if grid.stroke(at) != :vertical { at = @close_box(grid, at) }
-    } else if @starts_box(grid, at) {
+    } else if is_top_left(grid, @sides, at) {
       at = @open_box(grid, at)
     }
 
@@ -52,91 +55,9 @@ fn Sweep.read_row(edit self, grid: Grid, row: Int) {
   }
 }
 
-// Tells a top left corner from the + in an instruction such as "Wrap + insure" or "5 kg +-10%".
-fn Sweep.starts_box(self, grid: Grid, at: Point) -> Bool {
-  if grid.stroke(at) != :plus { return grid.stroke(at) == :top_left }
-  if grid.stroke(at.below()) == :vertical { return true }
-
-  var next = at.right()
-  while @sides.has(next.column) and grid.stroke(next) != :horizontal { next = next.right() }
-  if grid.stroke(next) == :horizontal and not grid.is_digit(next.right()) { return true }
-
-  // Names and crossings can crowd out every plain stroke beside a corner.
-  var end = @next_plus(grid, at) else return false
-  if looks_like_edge(grid, at, end) { return true }
-  if grid.stroke(at.below()) is none { return false }
-
-  // The first pluses may be part of the name.
-  while not (has_side(grid, at, end) and has_side(grid, end, at)) {
-    end = @next_plus(grid, end) else return false
-  }
-
-  true
-}
-
-// Returns the next plus in the row that isn't on a side.
-fn Sweep.next_plus(self, grid: Grid, after: Point) -> Point? {
-  for column in after.column + 1..grid.row_width(after.row) {
-    at = Point { ..after, column }
-    if grid.stroke(at) == :plus and not @sides.has(column) { return at }
-  }
-
-  none
-}
-
-// Whether two pluses are the ends of one word, as in "+Fragile+", but not "A+B+C" or "A+++".
-fn looks_like_edge(grid: Grid, start: Point, end: Point) -> Bool {
-  for column in start.column..end.column {
-    if grid.is_blank(Point { ..start, column }) { return false }
-  }
-
-  end != start.right()
-    and [start.left(), end.right()].all(
-      beside => grid.is_blank(beside) or grid.stroke(beside) is not none
-    )
-}
-
-// Whether a side goes down from a top corner, through any edges that cross it straight away. It
-// has to come out beyond them, or end in a corner that's level with one under `other_corner`.
-// With `needs_edge`, an edge has to lead to that corner from the left.
-fn has_side(grid: Grid, corner: Point, other_corner: Point, needs_edge: Bool = false) -> Bool {
-  var at = corner.below(), has_crossed = false
-  loop {
-    stroke = grid.stroke(at) else return false
-    if stroke is :vertical { return true }
-    if stroke is :top_left | :top_right { return false }
-
-    neighbors = [at.left(), at.right()].count(beside => not grid.is_blank(beside))
-    ends = [at, Point { ..at, column: other_corner.column }]
-    is_corner = stroke is :plus
-      and has_crossed
-      and neighbors > 0
-      and (not needs_edge or has_edge_to(grid, at, other_corner.column))
-    if is_corner and ends.all(end => could_end_side(grid, end)) { return true }
-
-    is_in_word = [at.left(), at.right()].all(beside => grid.stroke(beside) is none)
-    if neighbors < 2 or is_in_word { return false }
-    at = at.below()
-    has_crossed = true
-  }
-}
-
-// Whether a line leads to this plus from the left. A word leads to both of those in "C++".
-fn has_edge_to(grid: Grid, plus: Point, left: Int) -> Bool {
-  var at = plus
-  while at.column > left and grid.stroke(at) == :plus { at = at.left() }
-  grid.stroke(at) is not none
-}
-
-// A corner that's missing counts, so that the box is refused at that place.
-fn could_end_side(grid: Grid, at: Point) -> Bool {
-  grid.stroke(at) is (none | some(:plus)) and grid.stroke(at.below()) != :vertical
-}
-
 // Follows a top edge, and returns the corner at its end.
 fn Sweep.open_box(edit self, grid: Grid, top_left: Point) -> Point {
-  // A name's plus may be above a crossing and another name's plus, but no edge leads to either.
-  top_right = @find_corner(grid, top_left, at => has_side(grid, at, top_left, needs_edge: true))
+  top_right = @follow_edge(grid, top_left, plus => is_top_right(grid, @sides, plus, top_left))
     else fail Mistake { at: top_left, problem: :unfinished_edge }
   check_corners(grid, top_left, top_right, outer_row: top_left.row - 1)
   @check_edge_is_drawn(grid, top_left, top_right)
@@ -156,7 +77,7 @@ fn Sweep.close_box(edit self, grid: Grid, bottom_left: Point) -> Point {
   for side in [left, box.right] { _ = @sides.swap_remove(side) }
 
   bottom_right = Point { row: bottom, column: box.right }
-  corner = @find_corner(grid, bottom_left, at => at == bottom_right)
+  corner = @follow_edge(grid, bottom_left, plus => is_bottom_right(grid, @sides, plus, box.right))
     else fail Mistake { at: bottom_right, problem: :missing_corner }
   check_corners(grid, bottom_left, corner, outer_row: bottom + 1)
   if corner != bottom_right { fail Mistake { at: bottom_right, problem: :missing_corner } }
@@ -179,8 +100,8 @@ fn missing_side(grid: Grid, at: Point) -> Mistake {
   Mistake { at, problem: :broken_side }
 }
 
-// Goes right from one corner of a box to the next.
-fn Sweep.find_corner(self, grid: Grid, start: Point, meets_side: fn(Point) -> Bool) -> Point? {
+// Goes right from one corner of a box to the next. A plus that isn't a corner is part of a name.
+fn Sweep.follow_edge(self, grid: Grid, start: Point, is_corner: fn(Point) -> Bool) -> Point? {
   for column in start.column + 1..grid.row_width(start.row) {
     if @sides.has(column) { continue }
     at = Point { row: start.row, column }
@@ -189,11 +110,7 @@ fn Sweep.find_corner(self, grid: Grid, start: Point, meets_side: fn(Point) -> Bo
       :top_right | :bottom_right => return at
       :vertical => fail Mistake { at, problem: :stray_line }
       :top_left | :bottom_left | :crossing | :tee => fail Mistake { at, problem: :shared_edge }
-      :plus => {
-        // If no line leads to it, it's part of a name such as "Age 18+".
-        meets_edge = grid.stroke(at.left()) == :horizontal or is_crossing(grid, @sides, at.left())
-        if meets_edge or meets_side(at) { return at }
-      }
+      :plus => if is_corner(at) { return at }
     }
   }
 
