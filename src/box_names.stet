@@ -2,7 +2,7 @@
 import ./grid { Grid, Point }
 import ./mistakes { Mistake }
 import ./sides { Sides, is_crossing }
-import ./spelling { key_of }
+import ./spelling { name_key }
 
 // Returns the pieces of text that interrupt the edge between two corners.
 pub fn labels_in_edge(grid: Grid, sides: Sides, start: Point, end: Point) -> List<Text> {
@@ -77,7 +77,9 @@ fn could_be_in_name(grid: Grid, at: Point, start: Point, end: Point) -> Bool {
 // All of a box's labels have to be the same name. `at` is the place to refuse it at.
 pub fn only_name(labels: [Text], at: Point) -> Text {
   name = labels.first() else fail Mistake { at, problem: :no_name }
-  if labels.any(label => key_of(label) != key_of(name)) { fail Mistake { at, problem: :two_names } }
+  if labels.any(label => name_key(label) != name_key(name)) {
+    fail Mistake { at, problem: :two_names }
+  }
 
   name
 }

@@ -7,8 +7,8 @@ import ./boxes { NamedBox }
 import ./grid { Grid, Point }
 import ./mistakes { Mistake }
 import ./outlines
+import ./spacing { trim_unseen }
 import ./spans { Span }
-import ./spelling { trim_unseen }
 
 // A comment starts with a # that's a word of its own, unlike the one in "#2 only".
 fn is_comment(text: Str) -> Bool {

@@ -1,6 +1,6 @@
 // Lays a drawing's text out in rows and columns, as an editor with a fixed-width font shows it.
 import unicode
-import ./spelling { looks_blank, single_spaced }
+import ./spacing { looks_blank, single_spaced }
 
 const tab_width = 8
 

@@ -1,5 +1,5 @@
 // The columns of a list that say how each product is handled.
-import ./spelling { key_of }
+import ./spelling { name_key }
 
 pub table HandlingColumn | heading: Str {
   status                 | "handling status"
@@ -19,5 +19,5 @@ pub fn Handling.cell(self, column: HandlingColumn) -> Str {
 }
 
 pub fn is_handling_heading(name: Str) -> Bool {
-  HandlingColumn.all.any(column => key_of(column.heading) == key_of(name))
+  HandlingColumn.all.any(column => name_key(column.heading) == name_key(name))
 }

@@ -2,7 +2,7 @@
 import csv
 import ./handling { HandlingColumn }
 import ./list_rows { BadList, next_row }
-import ./spelling { key_of }
+import ./spelling { name_key }
 import ./trait_cells { DrawnTraits }
 
 // The name columns are the first that holds no trait or handling, whatever its heading, and any
@@ -27,7 +27,7 @@ fn TraitColumns.has(self, column: Int) -> Bool {
 
 const name_headings: List<Text> = ["id", "sku", "product", "item", "name", "title"]
 
-pub fn is_name_heading(heading: Str) -> Bool { name_headings.has(key_of(heading)) }
+pub fn is_name_heading(heading: Str) -> Bool { name_headings.has(name_key(heading)) }
 
 pub fn read_header(edit reader: csv.Reader, trait_names: [Text]) -> Layout {
   headings = next_row(edit reader) else fail BadList { line: 1, message: "there's no header row" }
@@ -86,8 +86,8 @@ fn find_trait_columns(headings: [Text], trait_names: [Text], line: Int) -> Trait
 fn all_columns(headings: [Text]) -> List<Int> { List.filled_by(headings.size, column => column) }
 
 fn find_column(headings: [Text], name: Str, line: Int) -> Int? {
-  key = key_of(name)
-  matches = all_columns(headings).filter(column => key_of(headings[column]) == key)
+  key = name_key(name)
+  matches = all_columns(headings).filter(column => name_key(headings[column]) == key)
   if matches.size > 1 {
     fail BadList { line, message: "more than one column is named {name}" }
   }

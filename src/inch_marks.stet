@@ -4,7 +4,7 @@
 // no-break space, it would take "Mug, blue" for two cells with a quote in each.
 import csv
 import ./sheets { byte_order_mark }
-import ./spelling { looks_blank }
+import ./spacing { looks_blank }
 
 // Puts quotes around each such cell, as csv.Reader expects. Every other cell is left as it is, to
 // be read or refused, and the lines keep their numbers.

@@ -3,7 +3,7 @@
 import ./audit { Outcome }
 import ./drawings { Drawing }
 import ./products { Product }
-import ./spelling { key_of }
+import ./spelling { name_key }
 import ./traits { Membership }
 import ./wording { condition, listed }
 
@@ -15,9 +15,9 @@ pub fn traits_key(product: Product) -> TraitsKey { (product.membership, undrawn_
 
 fn undrawn_keys(product: Product) -> List<Text> {
   // Neither the order of the traits counts, nor how they're typed.
-  claim result.is_sorted() and is_permutation(result, product.undrawn_traits.map(key_of))
+  claim result.is_sorted() and is_permutation(result, product.undrawn_traits.map(name_key))
 
-  product.undrawn_traits.map(key_of).sorted()
+  product.undrawn_traits.map(name_key).sorted()
 }
 
 pub spec fn has_same_traits(one: Product, other: Product) -> Bool {

@@ -6,7 +6,7 @@ import ./drawings { Drawing, Region }
 import ./policy { has_contradiction }
 import ./product_groups { explain, group_by_traits, has_same_traits }
 import ./products { Product, ProductList }
-import ./spelling { on_one_line, single_spaced }
+import ./spacing { on_one_line, single_spaced }
 import ./traits { Membership }
 import ./wording { condition }
 

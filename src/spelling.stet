@@ -1,21 +1,23 @@
 // Compares typed text as a reader would, who can't see spacing or invisible characters.
+//
+// There's one key for names and another for instructions, since only an instruction may be wrapped
+// inside a word. A key is only for comparing. The text itself is kept for showing, since an
+// invisible character can shape those around it.
 import unicode
+import ./spacing { single_spaced }
 
 const hyphens: List<Text> = ["-", "\u{2010}", "\u{2011}"]
-const breaks = ascii_set("\r\n\t")
 
-// Names and tags are the same if their keys are. The text itself is kept for showing,
-// since an invisible character can shape those around it.
-pub fn key_of(text: Str) -> Text {
-  if text.is_ascii() { return unicode.name_key(single_spaced(text)) }
-  visible = unicode.split_where(text, unicode.is_default_ignorable).join("")
-  unicode.name_key(single_spaced(visible))
-}
+// Two names of boxes, traits, tags or columns are the same if these keys are.
+pub fn name_key(name: Str) -> Text { folded(name) }
 
 // Instructions are the same if these keys are. A line break is read as a blank, so the key has no
 // blank where a line may be wrapped without one.
 pub fn instruction_key(text: Str) -> Text {
-  spaced = key_of(text)
+  spaced = folded(text)
+
+  // This only saves time, as a list may have an old instruction on every row. ASCII has no wide
+  // characters and one hyphen, so the loop below could only remove a blank that follows that.
   if spaced.is_ascii() and not spaced.contains("- ") { return spaced }
 
   var key = "", previous: Str = ""
@@ -26,6 +28,14 @@ pub fn instruction_key(text: Str) -> Text {
   }
 
   key
+}
+
+// Returns the text in one case, with single spaces and no invisible characters.
+fn folded(text: Str) -> Text {
+  // This only saves time, as every row's traits come here. No ASCII character is default ignorable.
+  if text.is_ascii() { return unicode.name_key(single_spaced(text)) }
+  visible = unicode.split_where(text, unicode.is_default_ignorable).join("")
+  unicode.name_key(single_spaced(visible))
 }
 
 fn may_be_one_word(before: Str, after: Str) -> Bool {
@@ -45,31 +55,6 @@ fn last_character(text: Str) -> Char? {
   text[unicode.grapheme_start(text, text.size - 1)..].chars.first()
 }
 
-fn is_unseen(character: Char) -> Bool {
-  character.is_space() or unicode.is_default_ignorable(character)
-}
-
-pub fn looks_blank(text: Str) -> Bool { text.chars.all(is_unseen) }
-
-pub fn trim_unseen(text: Str) -> Str { unicode.trim_where(text, is_unseen) }
-
-pub fn single_spaced(text: Str) -> Text {
-  unicode.words(text).filter(word => not looks_blank(word)).join(" ")
-}
-
-// Makes one blank of each run of breaks and the blanks beside it, in a text that's been trimmed.
-// Other spacing stays, and so do control characters that count as spaces, such as a form feed.
-pub fn on_one_line(text: Str) -> Text {
-  if text.find_in(breaks) is none { return text }
-
-  pieces = text.split_in(breaks).map(piece => {
-    unicode.trim_where(piece, character => unicode.category(character) is :space_separator)
-  })
-
-  pieces.filter(piece => not piece.is_empty()).join(" ")
-}
-
-expect key_of(" Cold\u{a0} \u{200b}STORE") == key_of("cold store")
-expect key_of("Cold store") != key_of(each("Coldstore", "Cold store+", "Cöld store"))
+expect name_key(" Cold\u{a0} \u{200b}STORE") == name_key("cold store")
+expect name_key("Cold store") != name_key(each("Coldstore", "Cold store+", "Cöld store"))
 expect instruction_key(each("", " \n")) == "" and instruction_key("Keep at - 18") == "keep at - 18"
-expect single_spaced("❄\u{fe0f}  \u{fe0f} Cold") == "❄\u{fe0f} Cold"

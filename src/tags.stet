@@ -1,12 +1,13 @@
 // Leaves out the tags that --ignore names, such as Sale, from the traits that products list.
 import ./products { Product }
-import ./spelling { key_of, looks_blank }
+import ./spacing { looks_blank }
+import ./spelling { name_key }
 import ./trait_cells { trait_separators }
 
 spec fn is_named(name: Str, tag_lists: [Text]) -> Bool {
   any tags in tag_lists {
     any tag in tags.split_in(trait_separators) {
-      not looks_blank(tag) and key_of(tag) == key_of(name)
+      not looks_blank(tag) and name_key(tag) == name_key(name)
     }
   }
 }
@@ -40,20 +41,20 @@ pub fn ignore_tags(edit products: [Product], tag_lists: [Text]) {
   for edit product in products {
     proof filter_same(
       product.undrawn_traits,
-      name => not ignored.has(key_of(name)),
+      name => not ignored.has(name_key(name)),
       name => not is_named(name, tag_lists),
     )
-    product.undrawn_traits.retain(name => not ignored.has(key_of(name)))
+    product.undrawn_traits.retain(name => not ignored.has(name_key(name)))
   }
 }
 
 fn keys_in(tag_lists: [Text]) -> Set<Text> {
-  claim every name: Text { result.has(key_of(name)) == is_named(name, tag_lists) }
+  claim every name: Text { result.has(name_key(name)) == is_named(name, tag_lists) }
 
   pieces = tag_lists.flat_map(tags => tags.split_in(trait_separators))
   prove every tags in tag_lists {
     every tag in tags.split_in(trait_separators) { pieces.has(tag) }
   }
 
-  Set.of(pieces.filter(tag => not looks_blank(tag)).map(key_of))
+  Set.of(pieces.filter(tag => not looks_blank(tag)).map(name_key))
 }

@@ -1,7 +1,8 @@
 // Splits a cell of the traits column, such as "Fragile; Books, rare", into the traits that it
 // lists.
 import ./list_rows { BadList }
-import ./spelling { key_of, single_spaced }
+import ./spacing { single_spaced }
+import ./spelling { name_key }
 
 pub const trait_separators = ascii_set(";,|")
 
@@ -10,7 +11,7 @@ pub type DrawnTraits { pub readonly keys: List<Text>, max_separators: Int }
 
 pub fn DrawnTraits.new(names: [Text]) -> DrawnTraits {
   DrawnTraits {
-    keys: names.map(key_of),
+    keys: names.map(name_key),
     max_separators: names.map(name => name.split_in(trait_separators).size - 1).max() else 0,
   }
 }
@@ -28,7 +29,7 @@ pub fn DrawnTraits.listed_in(self, cell: Str, line: Int) -> Map<Text, Text> {
       }
     }
 
-    if not name.is_empty() { listed[key_of(name)] = name }
+    if not name.is_empty() { listed[name_key(name)] = name }
     start = end + 1
   }
 
@@ -41,7 +42,7 @@ fn DrawnTraits.end_of_name(self, cell: Str, start: Int) -> Int {
   for _ in 0..@max_separators {
     if further == cell.size { break }
     further = next_separator(cell, further + 1)
-    if @keys.has(key_of(cell[start..further])) { end = further }
+    if @keys.has(name_key(cell[start..further])) { end = further }
   }
 
   end
@@ -53,5 +54,5 @@ fn next_separator(cell: Str, start: Int) -> Int {
 
 fn DrawnTraits.could_be_several(self, name: Str) -> Bool {
   name.find_in(trait_separators) is not none
-    and name.split_in(trait_separators).all(piece => @keys.has(key_of(piece)))
+    and name.split_in(trait_separators).all(piece => @keys.has(name_key(piece)))
 }

@@ -1,14 +1,14 @@
 // The traits that a drawing's boxes stand for. Boxes with the same name stand for one trait.
 import ./boxes { NamedBox }
 import ./grid { Point }
-import ./spelling { key_of }
+import ./spelling { name_key }
 
 pub data Trait { name: Text, boxes: List<NamedBox> }
 
 // For each of a drawing's traits in turn, whether a region or a product has it.
 pub type Membership = List<Bool>
 
-pub spec fn is_same_name(one: Str, other: Str) -> Bool { key_of(one) == key_of(other) }
+pub spec fn is_same_name(one: Str, other: Str) -> Bool { name_key(one) == name_key(other) }
 
 // Each box has one of the names, each name is a box's, and no name is there twice.
 pub spec fn names_each_once(names: [Text], boxes: [NamedBox]) -> Bool {
@@ -32,7 +32,7 @@ pub fn traits_of(boxes: [NamedBox]) -> List<Trait> {
 
   claim names_each_once(result.map(each => each.name), boxes)
 
-  by_name = boxes.group_by(box => key_of(box.name))
+  by_name = boxes.group_by(box => name_key(box.name))
   by_name.map((_, same_name) => Trait { name: same_name[0].name, boxes: same_name })
 }
 
