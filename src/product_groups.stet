@@ -33,6 +33,19 @@ pub fn group_by_traits(outcomes: [Outcome]) -> List<List<Outcome>> {
   }
 
   by_traits = outcomes.group_by(each => traits_key(each.product))
+  prove every each in outcomes { traits_key(each.product) returns _ }
+  prove every _, group in by_traits {
+    group.size > 0
+      and group == outcomes.filter(each => has_same_traits(each.product, group[0].product))
+  } by {
+    prove outcomes.has(group[0])
+    filter_same(
+      outcomes,
+      each => traits_key(each.product) == traits_key(group[0].product),
+      each => has_same_traits(each.product, group[0].product),
+    )
+  }
+
   spec joined = by_traits.values().flat_map(group => group)
   prove every one: Outcome { joined.count_of(one) == outcomes.count_of(one) } by {
     sum_by_groups(
