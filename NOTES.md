@@ -84,7 +84,8 @@ Neither SPEC.md nor README.md gives these.
   all boxes too, as with Wet, Cold and `Wet, cold`, the cell is refused.
 - `--ignore` only applies once a row has been read and its cell split into traits. With a box named
   `Books, rare`, ignoring `rare` doesn't break that name up, and ignoring `Sale` doesn't make it out
-  of `Books, Sale, rare`. A row with nothing but ignored tags has no name, and isn't empty.
+  of `Books, Sale, rare`. A row with nothing but ignored tags is refused as having no name, and
+  isn't skipped as empty.
 - A product is shown by the first column that isn't a trait or a handling column, along with any
   named id, sku, product, item, name or title. A row in which these are all blank is refused, even
   if only its handling is left. If that first column has some other heading, and only yes, no or
